@@ -1,0 +1,147 @@
+// Exact fractions whose numerator and denominator each have 128 bits.
+//
+// Each operation is worked out in integers of any size and then reduced, so it fails only if the
+// answer itself doesn't fit, and never because of a product on the way there.
+
+pub module
+
+part proofs/fraction
+
+import big { Integer, Nat }
+import u128 { U128 }
+
+// A fraction is always in lowest terms, so `==` compares values.
+pub type Fraction {
+  pub readonly is_negative: Bool,
+  pub readonly numerator: U128,
+  pub readonly denominator: U128,
+} where denominator != u128.zero, not (is_negative and numerator == u128.zero)
+  claim gcd(@numerator.value(), @denominator.value()) == 1
+
+Fraction is Equal
+
+Fraction is Shown {
+  fn text(self) -> Text {
+    sign = if @is_negative { "-" } else { "" }
+    if @denominator == U128 { low: 1 } { return "{sign}{@numerator}" }
+    "{sign}{@numerator}/{@denominator}"
+  }
+}
+
+// The exact answer, in lowest terms, has a numerator or a denominator of more than 128 bits.
+pub data Overflow {}
+
+Overflow is Shown {
+  fn text(self) -> Text {
+    "a fraction's numerator or denominator needs more than 128 bits"
+  }
+}
+
+pub fn Fraction.new(numerator: Int, denominator: Int = 1) -> Fraction {
+  require denominator > 0
+  claim result.value().equals(Rational { top: numerator, bottom: denominator })
+
+  Fraction.from_big(Integer.from_int(numerator), Integer.from_int(denominator)) catch _ {
+    panic("a ratio of two Ints fits in 128 bits")
+  }
+}
+
+// Reduces top / bottom to lowest terms.
+internal fn Fraction.from_big(top: Integer, bottom: Integer) -> Fraction fails Overflow {
+  require not bottom.negative and not bottom.is_zero()
+  spec exact = Rational { top: top.value(), bottom: bottom.value() }
+  claim if succeeds { result.value().equals(exact) } else { exact.overflows() }
+
+  proof gcd_divides(top.magnitude.value(), bottom.value())
+  divisor = common_divisor(top.magnitude, bottom.magnitude)
+  numerator = divide(top.magnitude, divisor)
+  denominator = divide(bottom.magnitude, divisor)
+  proof reduces(top.magnitude.value(), bottom.value(), numerator.value(), denominator.value())
+  Fraction {
+    is_negative: top.negative,
+    numerator: narrow(numerator) else fail Overflow {},
+    denominator: narrow(denominator) else fail Overflow {},
+  }
+}
+
+// The numerator with its sign, for arithmetic that may outgrow 128 bits.
+internal fn Fraction.top(self) -> Integer {
+  claim result.value() == @value().top
+
+  Integer.from_sign_and_magnitude(@is_negative, widen(@numerator))
+}
+
+// The denominator, for the same use.
+internal fn Fraction.bottom(self) -> Integer {
+  claim result.value() == @value().bottom
+
+  widen(@denominator).to_integer()
+}
+
+// Euclid's algorithm. big has a gcd too, but proofs can't rely on it.
+fn common_divisor(first: Nat, second: Nat) -> Nat {
+  claim result.value() == gcd(first.value(), second.value())
+
+  var a = copy first, b = copy second
+  loop {
+    invariant gcd(a.value(), b.value()) == gcd(first.value(), second.value())
+    decreases b.value()
+
+    division = a.div_rem(b) else return a
+    (a, b) = (b, division.remainder)
+  }
+}
+
+fn divide(number: Nat, divisor: Nat) -> Nat {
+  proved require divisor.value() > 0
+  claim result.value() == number.value() / divisor.value()
+
+  (number.div_rem(divisor) else panic("the divisor isn't 0")).quotient
+}
+
+fn widen(number: U128) -> Nat {
+  claim result.value() == number.value()
+
+  Nat.from_limbs([number.low, number.high])
+}
+
+fn narrow(number: Nat) -> U128? {
+  claim if result is some(narrowed) { narrowed.value() == number.value() }
+  claim (result is none) == (number.value() >= 1 << 128)
+
+  match number.limbs {
+    [] => u128.zero
+    [low] => U128 { low }
+    [low, high] => U128 { high, low }
+    else => {
+      proof big.value_split_at_limb(number.limbs, number.limbs.size - 1)
+      proof big.value_split_at_limb(number.limbs, 2)
+      none
+    }
+  }
+}
+
+// The rest is for claims, and is never compiled.
+
+// A rational number of any size, in any terms. Its bottom is positive wherever it's used.
+pub spec data Rational { top: Int, bottom: Int }
+
+pub spec fn Fraction.value(self) -> Rational {
+  top = if @is_negative { -@numerator.value() } else { @numerator.value() }
+  Rational { top, bottom: @denominator.value() }
+}
+
+pub spec fn Rational.equals(self, other: Rational) -> Bool {
+  @top * other.bottom == other.top * @bottom
+}
+
+// No Fraction has this value.
+pub spec fn Rational.overflows(self) -> Bool {
+  every fraction: Fraction { not fraction.value().equals(self) }
+}
+
+pub spec fn gcd(a: Int, b: Int) -> Int {
+  decreases max(b, 0)
+
+  if b <= 0 { a } else { gcd(b, a % b) }
+}

@@ -1,0 +1,115 @@
+// The number theory behind reducing a fraction.
+
+part of fraction
+
+spec data Multiples { of_a: Int, of_b: Int }
+
+// Bézout's identity: a gcd is a sum of multiples of its two numbers.
+spec fn bezout(a: Int, b: Int) -> Multiples {
+  decreases max(b, 0)
+  claim if a >= 0 and b >= 0 { result.of_a * a + result.of_b * b == gcd(a, b) }
+
+  if b <= 0 { return Multiples { of_a: 1, of_b: 0 } }
+  inner = bezout(b, a % b)
+  Multiples { of_a: inner.of_b, of_b: inner.of_a - a / b * inner.of_b }
+}
+
+// What's left of two numbers when their gcd is divided out.
+spec fn cofactors(a: Int, b: Int) -> Multiples {
+  decreases max(b, 0)
+  claim if a >= 0 and b >= 0 {
+    result.of_a * gcd(a, b) == a and result.of_b * gcd(a, b) == b
+  }
+
+  claim if a >= 0 and b >= 0 { result.of_a >= 0 and result.of_b >= 0 and gcd(a, b) >= 0 }
+
+  if b <= 0 { return Multiples { of_a: 1, of_b: 0 } }
+  inner = cofactors(b, a % b)
+  Multiples { of_a: a / b * inner.of_a + inner.of_b, of_b: inner.of_a }
+}
+
+// A gcd divides both of its numbers.
+proof fn gcd_divides(a: Int, b: Int) {
+  require a >= 0, b > 0
+  claim gcd(a, b) > 0
+  claim a / gcd(a, b) * gcd(a, b) == a and b / gcd(a, b) * gcd(a, b) == b
+
+  parts = cofactors(a, b)
+  prove parts.of_b * gcd(a, b) == b
+  prove gcd(a, b) > 0
+  division_is_unique(a, gcd(a, b), parts.of_a, 0)
+  division_is_unique(b, gcd(a, b), parts.of_b, 0)
+}
+
+proof fn cancel(a: Int, b: Int, factor: Int) {
+  require factor > 0, a * factor == b * factor
+  claim a == b
+}
+
+// If multiples of two numbers add up to 1, they have no common factor.
+proof fn coprime(a: Int, b: Int, x: Int, y: Int) {
+  require a >= 0, b > 0, x * a + y * b == 1
+  claim gcd(a, b) == 1
+
+  gcd_divides(a, b)
+  parts = cofactors(a, b)
+  multiply_both_sides(parts.of_a * gcd(a, b), a, x)
+  multiply_both_sides(parts.of_b * gcd(a, b), b, y)
+  prove (x * parts.of_a + y * parts.of_b) * gcd(a, b) == 1
+  scaling_keeps_order(x * parts.of_a + y * parts.of_b, 0, gcd(a, b))
+}
+
+// Any other way to write a fraction that's in lowest terms has parts at least as large.
+proof fn lowest_terms_are_least(top: Int, bottom: Int, other_top: Int, other_bottom: Int) {
+  require top >= 0, bottom > 0, other_bottom > 0, gcd(top, bottom) == 1
+  require other_top * bottom == top * other_bottom
+  claim top <= other_top and bottom <= other_bottom
+
+  x = bezout(top, bottom).of_a
+  y = bezout(top, bottom).of_b
+  scale = x * other_top + y * other_bottom
+  multiply_both_sides(x * top + y * bottom, 1, other_bottom)
+  multiply_both_sides(x * top + y * bottom, 1, other_top)
+  multiply_both_sides(other_top * bottom, top * other_bottom, x)
+  multiply_both_sides(other_top * bottom, top * other_bottom, y)
+  prove other_bottom == scale * bottom and other_top == scale * top
+  scaling_keeps_order(scale, 0, bottom)
+  mul_monotonic(1, scale, bottom)
+  mul_monotonic(1, scale, top)
+}
+
+// Dividing by the gcd keeps a fraction's value, and leaves it in lowest terms.
+proof fn reduces(a: Int, b: Int, top: Int, bottom: Int) {
+  require a >= 0, b > 0, top * gcd(a, b) == a, bottom * gcd(a, b) == b, gcd(a, b) > 0
+  claim top * b == a * bottom and bottom > 0 and top >= 0 and (top == 0) == (a == 0)
+  claim gcd(top, bottom) == 1
+  claim every other: Fraction {
+    if other.numerator.value() * b == a * other.denominator.value() {
+      top <= other.numerator.value() and bottom <= other.denominator.value()
+    }
+  }
+
+  divisor = gcd(a, b)
+  scaling_keeps_order(top, 0, divisor)
+  scaling_keeps_order(bottom, 0, divisor)
+  multiply_both_sides(top * divisor, a, bottom)
+  multiply_both_sides(bottom * divisor, b, top)
+
+  x = bezout(a, b).of_a
+  y = bezout(a, b).of_b
+  multiply_both_sides(top * divisor, a, x)
+  multiply_both_sides(bottom * divisor, b, y)
+  cancel(x * top + y * bottom, 1, divisor)
+  coprime(top, bottom, x, y)
+
+  prove every other: Fraction {
+    if other.numerator.value() * b == a * other.denominator.value() {
+      top <= other.numerator.value() and bottom <= other.denominator.value()
+    }
+  } by {
+    multiply_both_sides(top * divisor, a, other.denominator.value())
+    multiply_both_sides(bottom * divisor, b, other.numerator.value())
+    cancel(other.numerator.value() * bottom, top * other.denominator.value(), divisor)
+    lowest_terms_are_least(top, bottom, other.numerator.value(), other.denominator.value())
+  }
+}
