@@ -46,6 +46,49 @@ pub fn Fraction.new(numerator: Int, denominator: Int = 1) -> Fraction {
   }
 }
 
+pub fn Fraction.is_positive(self) -> Bool {
+  claim result == (@value().top > 0)
+
+  not @is_negative and @numerator != u128.zero
+}
+
+pub fn Fraction.is_less_than(self, other: Fraction) -> Bool {
+  claim result == @value().is_less_than(other.value())
+
+  @top().mul(other.bottom()).compare(other.top().mul(@bottom())) < 0
+}
+
+pub fn Fraction.plus(self, other: Fraction) -> Fraction fails Overflow {
+  spec exact = @value().plus(other.value())
+  claim if succeeds { result.value().equals(exact) } else { exact.overflows() }
+
+  top = @top().mul(other.bottom()).add(other.top().mul(@bottom()))
+  Fraction.from_big(top, @bottom().mul(other.bottom()))
+}
+
+pub fn Fraction.minus(self, other: Fraction) -> Fraction fails Overflow {
+  spec exact = @value().minus(other.value())
+  claim if succeeds { result.value().equals(exact) } else { exact.overflows() }
+
+  top = @top().mul(other.bottom()).sub(other.top().mul(@bottom()))
+  Fraction.from_big(top, @bottom().mul(other.bottom()))
+}
+
+pub fn Fraction.times(self, other: Fraction) -> Fraction fails Overflow {
+  spec exact = @value().times(other.value())
+  claim if succeeds { result.value().equals(exact) } else { exact.overflows() }
+
+  Fraction.from_big(@top().mul(other.top()), @bottom().mul(other.bottom()))
+}
+
+pub fn Fraction.over(self, divisor: Fraction) -> Fraction fails Overflow {
+  require divisor.is_positive()
+  spec exact = @value().over(divisor.value())
+  claim if succeeds { result.value().equals(exact) } else { exact.overflows() }
+
+  Fraction.from_big(@top().mul(divisor.bottom()), @bottom().mul(divisor.top()))
+}
+
 // Reduces top / bottom to lowest terms.
 internal fn Fraction.from_big(top: Integer, bottom: Integer) -> Fraction fails Overflow {
   require not bottom.negative and not bottom.is_zero()
@@ -54,8 +97,8 @@ internal fn Fraction.from_big(top: Integer, bottom: Integer) -> Fraction fails O
 
   proof gcd_divides(top.magnitude.value(), bottom.value())
   divisor = common_divisor(top.magnitude, bottom.magnitude)
-  numerator = divide(top.magnitude, divisor)
-  denominator = divide(bottom.magnitude, divisor)
+  numerator = quotient(top.magnitude, divisor)
+  denominator = quotient(bottom.magnitude, divisor)
   proof reduces(top.magnitude.value(), bottom.value(), numerator.value(), denominator.value())
   Fraction {
     is_negative: top.negative,
@@ -92,7 +135,7 @@ fn common_divisor(first: Nat, second: Nat) -> Nat {
   }
 }
 
-fn divide(number: Nat, divisor: Nat) -> Nat {
+fn quotient(number: Nat, divisor: Nat) -> Nat {
   proved require divisor.value() > 0
   claim result.value() == number.value() / divisor.value()
 
@@ -123,8 +166,8 @@ fn narrow(number: Nat) -> U128? {
 
 // The rest is for claims, and is never compiled.
 
-// A rational number of any size, in any terms. Its bottom is positive wherever it's used.
-pub spec data Rational { top: Int, bottom: Int }
+// A rational number of any size, in any terms.
+pub spec data Rational { top: Int, bottom: Int } where bottom > 0
 
 pub spec fn Fraction.value(self) -> Rational {
   top = if @is_negative { -@numerator.value() } else { @numerator.value() }
@@ -133,6 +176,28 @@ pub spec fn Fraction.value(self) -> Rational {
 
 pub spec fn Rational.equals(self, other: Rational) -> Bool {
   @top * other.bottom == other.top * @bottom
+}
+
+pub spec fn Rational.is_less_than(self, other: Rational) -> Bool {
+  @top * other.bottom < other.top * @bottom
+}
+
+pub spec fn Rational.plus(self, other: Rational) -> Rational {
+  Rational { top: @top * other.bottom + other.top * @bottom, bottom: @bottom * other.bottom }
+}
+
+pub spec fn Rational.minus(self, other: Rational) -> Rational {
+  Rational { top: @top * other.bottom - other.top * @bottom, bottom: @bottom * other.bottom }
+}
+
+pub spec fn Rational.times(self, other: Rational) -> Rational {
+  Rational { top: @top * other.top, bottom: @bottom * other.bottom }
+}
+
+pub spec fn Rational.over(self, divisor: Rational) -> Rational {
+  require divisor.top > 0
+
+  Rational { top: @top * divisor.bottom, bottom: @bottom * divisor.top }
 }
 
 // No Fraction has this value.

@@ -21,3 +21,29 @@ test "a common factor of any size cancels" (top: Int, bottom: u32) {
   scaled = Fraction.from_big(factor.mul_int(top), factor.mul_int(Int(bottom) + 1))
   expect scaled == Fraction.new(top, Int(bottom) + 1)
 }
+
+test "arithmetic is exact" {
+  (half, third) = (Fraction.new(1, 2), Fraction.new(1, 3))
+  expect half.plus(third) == Fraction.new(5, 6)
+  expect third.minus(half) == Fraction.new(-1, 6)
+  expect third.minus(third) == Fraction.new(0)
+  expect half.times(Fraction.new(-2, 3)) == Fraction.new(-1, 3)
+  expect half.over(third) == Fraction.new(3, 2)
+  expect third.is_less_than(half) and not half.is_less_than(third) and not half.is_less_than(half)
+}
+
+test "an answer that doesn't fit is reported" {
+  (huge, tiny) = (Fraction.from_big(largest, one), Fraction.from_big(one, largest))
+  expect huge.plus(Fraction.new(1)) fails Overflow {}
+  expect Fraction.new(-1).minus(huge) fails Overflow {}
+  expect tiny.times(Fraction.new(1, 2)) fails Overflow {}
+  expect huge.over(tiny) fails Overflow {}
+}
+
+test "an answer that fits is given, however large the products on the way" {
+  almost_one = Fraction.from_big(largest.sub_int(1), largest)
+  expect almost_one.plus(almost_one.minus(Fraction.new(1)).times(Fraction.new(-1)))
+    == Fraction.new(1)
+  expect almost_one.over(almost_one) == Fraction.new(1)
+  expect Fraction.from_big(largest.sub_int(2), largest.sub_int(1)).is_less_than(almost_one)
+}
