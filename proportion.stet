@@ -29,7 +29,7 @@ pub fn proportion(
 ) -> Proportion fails Overflow {
   spec exact = exact_figures(start.value(), end.value(), first.value(), second.value())
   claim if succeeds {
-    result.start == start and result.end == end and exact.are_in(result)
+    result.start == start and result.end == end and result.is_exact(first, second)
   }
 
   claim if fails { exact.overflow() }
@@ -104,12 +104,16 @@ pub spec fn exact_figures(
   Figures { record, ratio, measured, offset, restored: start.plus(offset) }
 }
 
-pub spec fn Figures.are_in(self, working: Proportion) -> Bool {
-  working.record.value().equals(@record)
-    and working.ratio.value().equals(@ratio)
-    and working.measured.value().equals(@measured)
-    and working.offset.value().equals(@offset)
-    and working.restored.value().equals(@restored)
+pub spec fn Proportion.is_exact(self, first: Fraction, second: Fraction) -> Bool {
+  opaque
+
+  if first.value().top <= 0 or second.value().top <= 0 { return false }
+  exact = exact_figures(@start.value(), @end.value(), first.value(), second.value())
+  @record.value().equals(exact.record)
+    and @ratio.value().equals(exact.ratio)
+    and @measured.value().equals(exact.measured)
+    and @offset.value().equals(exact.offset)
+    and @restored.value().equals(exact.restored)
 }
 
 pub spec fn Figures.overflow(self) -> Bool {

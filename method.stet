@@ -1,0 +1,150 @@
+// Restores one corner, by single or double proportion, from controls whose positions are known.
+
+import ./fraction { Fraction, Overflow }
+import ./problem { Problem, Reason }
+import ./proportion { Proportion, RecordDistance, divides, is_between, proportion }
+
+// Links north and east of any origin, on a plane.
+pub data Position { northing: Fraction, easting: Fraction }
+
+// A controlling corner, and the record distance in links between it and the lost corner.
+pub data Control { corner: Text, record: Fraction }
+
+// The controls of a double proportion, by where each lies from the lost corner.
+pub data Cross { north: Control, south: Control, east: Control, west: Control }
+
+pub type Method = single(Control, Control) | double(Cross)
+
+// A restored corner and its working. A single proportion runs from its first control to its second,
+// and a double one from south to north and from west to east.
+pub data Restoration { corner: Text, method: Method, latitude: Proportion, departure: Proportion }
+
+pub fn Restoration.position(self) -> Position {
+  Position { northing: @latitude.restored, easting: @departure.restored }
+}
+
+// The names of the controlling corners.
+pub fn Method.controls(self) -> List<Text> {
+  match self {
+    :single(from, to) => [from.corner, to.corner]
+    :double(cross) => [cross.north.corner, cross.south.corner, cross.east.corner, cross.west.corner]
+  }
+}
+
+pub fn restore_corner(corner: Str, method: Method, known: Map<Text, Position>) -> Restoration
+    fails Problem {
+  claim if succeeds { result.corner == corner and result.method == method }
+  claim if succeeds { obeys(result.position(), method, known) }
+  claim if succeeds { is_within_controls(result.position(), method, known) }
+  claim if succeeds { result.has_exact_working(known) }
+
+  (latitude, departure) = {
+    refuse_repeats(method.controls())
+    match method {
+      :single(from, to) => single(from, to, known)
+      :double(cross) => double(cross, known)
+    }
+  } catch reason {
+    fail Problem { corner, reason }
+  }
+
+  Restoration { corner, method, latitude, departure }
+}
+
+// A repeat is a slip in the input, and a double proportion would turn it into a wrong position.
+fn refuse_repeats(controls: [Text]) fails Reason {
+  for at, control in controls {
+    if controls[..at].has(control) { fail :repeated_control(control) }
+  }
+}
+
+fn single(from: Control, to: Control, known: Map<Text, Position>) -> (Proportion, Proportion)
+    fails Reason {
+  (start, end) = (locate(from, known), locate(to, known))
+  if start == end { fail :controls_coincide }
+  (share(start.northing, end.northing, from, to), share(start.easting, end.easting, from, to))
+}
+
+fn double(cross: Cross, known: Map<Text, Position>) -> (Proportion, Proportion) fails Reason {
+  (north, south) = (locate(cross.north, known).northing, locate(cross.south, known).northing)
+  (east, west) = (locate(cross.east, known).easting, locate(cross.west, known).easting)
+
+  // Controls that aren't where their labels say have been mixed up, or their coordinates have.
+  if not south.is_less_than(north) { fail :north_is_not_north }
+  if not west.is_less_than(east) { fail :east_is_not_east }
+  (share(south, north, cross.south, cross.north), share(west, east, cross.west, cross.east))
+}
+
+fn locate(control: Control, known: Map<Text, Position>) -> Position fails Reason {
+  known.get(control.corner) else fail :unknown_control(control.corner)
+}
+
+fn share(start: Fraction, end: Fraction, from: Control, to: Control) -> Proportion fails Reason {
+  proportion(start, end, record_of(from), record_of(to)) catch Overflow(_) { fail :overflow }
+}
+
+fn record_of(control: Control) -> RecordDistance fails Reason {
+  RecordDistance.of(control.record) else fail :record_not_positive(control.corner)
+}
+
+// The rest is for claims, and is never compiled.
+
+// The two methods, as the law states them.
+pub spec fn obeys(point: Position, method: Method, known: Map<Text, Position>) -> Bool {
+  match method {
+    :single(from, to) => known.get(from.corner) is some(start)
+      and known.get(to.corner) is some(end)
+      and from.record.is_positive()
+      and to.record.is_positive()
+      and divides(point.northing, start.northing, end.northing, from.record, to.record)
+      and divides(point.easting, start.easting, end.easting, from.record, to.record)
+    :double(Cross { north, south, east, west }) => known.get(north.corner) is some(n)
+      and known.get(south.corner) is some(s)
+      and known.get(east.corner) is some(e)
+      and known.get(west.corner) is some(w)
+      and north.record.is_positive()
+      and south.record.is_positive()
+      and east.record.is_positive()
+      and west.record.is_positive()
+      and divides(point.northing, s.northing, n.northing, south.record, north.record)
+      and divides(point.easting, w.easting, e.easting, west.record, east.record)
+  }
+}
+
+// Whatever the record says, a corner never lands on one of its controls or beyond it.
+pub spec fn is_within_controls(
+  point: Position,
+  method: Method,
+  known: Map<Text, Position>,
+) -> Bool {
+  match method {
+    :single(from, to) => known.get(from.corner) is some(start)
+      and known.get(to.corner) is some(end)
+      and is_between(point.northing, start.northing, end.northing)
+      and is_between(point.easting, start.easting, end.easting)
+      and start != end
+    :double(Cross { north, south, east, west }) => known.get(north.corner) is some(n)
+      and known.get(south.corner) is some(s)
+      and known.get(east.corner) is some(e)
+      and known.get(west.corner) is some(w)
+      and is_between(point.northing, s.northing, n.northing)
+      and is_between(point.easting, w.easting, e.easting)
+      and s.northing.value().is_less_than(n.northing.value())
+      and w.easting.value().is_less_than(e.easting.value())
+  }
+}
+
+// Each figure of the working is what an examiner would get from the controls and the record.
+pub spec fn Restoration.has_exact_working(self, known: Map<Text, Position>) -> Bool {
+  (south, north, west, east) = match @method {
+    :single(from, to) => (from, to, from, to)
+    :double(cross) => (cross.south, cross.north, cross.west, cross.east)
+  }
+
+  known.get(south.corner)?.northing == @latitude.start
+    and known.get(north.corner)?.northing == @latitude.end
+    and known.get(west.corner)?.easting == @departure.start
+    and known.get(east.corner)?.easting == @departure.end
+    and @latitude.is_exact(south.record, north.record)
+    and @departure.is_exact(west.record, east.record)
+}

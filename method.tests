@@ -1,0 +1,79 @@
+import ./helpers { at, tie }
+
+// No control is on a cardinal line through another, so a wrong coordinate would show.
+fn known() -> Map<Text, Position> {
+  Map.of_pairs([
+    ("N", at(8030, 70)),
+    ("S", at(-4010, -25)),
+    ("E", at(55, 7990)),
+    ("W", at(-90, -8020)),
+  ])
+}
+
+fn cross() -> Cross {
+  Cross { north: tie("N", 8000), south: tie("S", 4000), east: tie("E", 7996), west: tie("W", 8004) }
+}
+
+fn refusal(method: Method, positions: Map<Text, Position> = known()) -> Reason? {
+  _ = restore_corner("X", method, positions) catch problem { return problem.reason }
+  none
+}
+
+test "single proportion puts the corner on the line, in the record ratio" {
+  restored = restore_corner("X", :single(tie("S", 4000), tie("N", 8000)), known())
+  expect restored.position() == Position { northing: Fraction(10, 3), easting: Fraction(20, 3) }
+  expect restored.latitude.ratio == Fraction(1, 3) and restored.departure.ratio == Fraction(1, 3)
+}
+
+test "double proportion takes latitude from north and south, and departure from east and west" {
+  restored = restore_corner("X", :double(cross()), known())
+  expect restored.position()
+    == Position { northing: Fraction(10, 3), easting: Fraction(-4399, 400) }
+}
+
+test "a double proportion ignores each control's other coordinate" (
+  n: i32,
+  s: i32,
+  e: i32,
+  w: i32,
+) {
+  moved = Map<Text, Position>.of_pairs([
+    ("N", at(8030, n)),
+    ("S", at(-4010, s)),
+    ("E", at(e, 7990)),
+    ("W", at(w, -8020)),
+  ])
+  expect restore_corner("X", :double(cross()), moved)
+    == restore_corner("X", :double(cross()), known())
+}
+
+test "a record distance has to be more than 0" {
+  links = each(0, -4000)
+  expect refusal(:single(tie("S", links), tie("N", 4000))) == :record_not_positive("S")
+  expect refusal(:double(Cross { ..cross(), east: tie("E", links) })) == :record_not_positive("E")
+}
+
+test "controls have to be known, and different" {
+  expect refusal(:single(tie("S", 1), tie("Q", 1))) == :unknown_control("Q")
+  expect refusal(:single(tie("S", 1), tie("S", 1))) == :repeated_control("S")
+  expect refusal(:double(Cross { ..cross(), east: tie("N", 1) })) == :repeated_control("N")
+
+  twins = Map<Text, Position>.of_pairs([("A", at(5, 5)), ("B", at(5, 5))])
+  expect refusal(:single(tie("A", 1), tie("B", 1)), twins) == :controls_coincide
+}
+
+test "a double proportion's controls have to lie the way that they're labeled" {
+  Cross { north, south, east, west } = cross()
+  expect refusal(:double(Cross { north: south, south: north, east, west })) == :north_is_not_north
+  expect refusal(:double(Cross { north, south, east: west, west: east })) == :east_is_not_east
+}
+
+test "a problem names the corner and the control" {
+  problem = Problem { corner: "X", reason: :unknown_control("Q") }
+  expect restore_corner("X", :single(tie("S", 1), tie("Q", 1)), known()) fails Problem {
+    corner: "X",
+    ..,
+  }
+
+  expect "{problem}" == "corner X: its control Q is neither found nor lost"
+}
