@@ -6,5 +6,121 @@ pub module
 must be proved
 
 import ./fraction
+import ./method as methods { is_within_controls, obeys, restore_corner }
+import ./problem
+import ./proportion
+
+pub type Proportion = proportion.Proportion
 
 pub type Fraction = fraction.Fraction
+pub type Position = methods.Position
+pub type Control = methods.Control
+pub type Cross = methods.Cross
+pub type Method = methods.Method
+pub type Restoration = methods.Restoration
+pub type Problem = problem.Problem
+pub type Reason = problem.Reason
+
+// The corners that were found, and how to restore each one that's lost. They can be added in any
+// order.
+pub type Survey { pub readonly found: Map<Text, Position>, pub readonly lost: Map<Text, Method> }
+  claim every corner, _ in @lost { not @found.has(corner) }
+
+// The outcome of a survey.
+pub type Plat {
+  // Every corner, found or restored.
+  pub readonly positions: Map<Text, Position>,
+  // The lost corners, in the order that they were restored.
+  pub readonly restorations: List<Restoration>,
+}
+  // The working is exact, and ends at the position that's given for its corner.
+  claim every restored in @restorations { restored.explains(@positions) }
+
+pub fn Survey.new() -> Survey { Survey { found: Map(), lost: Map() } }
+
+pub fn Survey.add_found(edit self, corner: Str, position: Position) fails Problem {
+  @refuse_duplicate(corner)
+  @found[corner] = position
+}
+
+pub fn Survey.add_lost(edit self, corner: Str, take method: Method) fails Problem {
+  @refuse_duplicate(corner)
+  @lost[corner] = method
+}
+
+fn Survey.refuse_duplicate(self, corner: Str) fails Problem {
+  if @found.has(corner) or @lost.has(corner) { fail Problem { corner, reason: :duplicate } }
+}
+
+// Restores the lost corners in an order of your own, which has to have each of them once, after
+// any of its controls that are lost.
+pub fn Survey.restore_in_order(self, order: [Text]) -> Plat fails Problem {
+  claim if succeeds { @is_solved_by(result.positions) }
+  claim if succeeds { @keeps_corners_within_controls(result.positions) }
+  claim if succeeds { @is_worked_in(result.restorations, order) }
+
+  var positions = copy @found, restorations = List<Restoration>()
+  for at, corner in order {
+    invariant every name, position in @found { positions.get(name) == position }
+    invariant every name, position in positions {
+      @found.has(name) or (@lost.get(name) is some(how) and obeys(position, how, positions))
+    }
+
+    invariant every name, position in positions {
+      if @lost.get(name) is some(how) { is_within_controls(position, how, positions) }
+    }
+
+    invariant every restored in restorations { restored.explains(positions) }
+    invariant @is_worked_in(restorations, order[..at])
+
+    restored = restore_corner(corner, @method_if_ready(corner, positions), positions)
+    positions[corner] = restored.position()
+    restorations.push(restored)
+  }
+
+  for corner, _ in @lost {
+    if not positions.has(corner) { fail Problem { corner, reason: :left_out } }
+  }
+
+  Plat { positions, restorations }
+}
+
+// Returns a lost corner's method, if its turn has come.
+fn Survey.method_if_ready(self, corner: Str, placed: Map<Text, Position>) -> Method fails Problem {
+  claim if succeeds { @lost.get(corner) == result and not placed.has(corner) }
+
+  method = @lost.get(corner) else fail Problem { corner, reason: :not_lost }
+  if placed.has(corner) { fail Problem { corner, reason: :ordered_twice } }
+  for control in method.controls() {
+    if @lost.has(control) and not placed.has(control) {
+      fail Problem { corner, reason: :before_its_control(control) }
+    }
+  }
+
+  method
+}
+
+// The rest is for claims, and is never compiled.
+
+// The found corners are where they were measured, each lost one obeys its method, and there are no
+// others.
+pub spec fn Survey.is_solved_by(self, positions: Map<Text, Position>) -> Bool {
+  (every corner, position in @found { positions.get(corner) == position })
+    and (every corner, method in @lost {
+      positions.get(corner) is some(position) and obeys(position, method, positions)
+    })
+    and every corner, _ in positions { @found.has(corner) or @lost.has(corner) }
+}
+
+pub spec fn Survey.keeps_corners_within_controls(self, positions: Map<Text, Position>) -> Bool {
+  every corner, method in @lost {
+    positions.get(corner) is some(position) and is_within_controls(position, method, positions)
+  }
+}
+
+// The working is for these corners in this order, each by the method that it was given.
+pub spec fn Survey.is_worked_in(self, restorations: [Restoration], order: [Text]) -> Bool {
+  restorations.size == order.size and every at, restored in restorations {
+    restored.corner == order[at] and @lost.get(restored.corner) == restored.method
+  }
+}

@@ -148,3 +148,7 @@ pub spec fn Restoration.has_exact_working(self, known: Map<Text, Position>) -> B
     and @latitude.is_exact(south.record, north.record)
     and @departure.is_exact(west.record, east.record)
 }
+
+pub spec fn Restoration.explains(self, known: Map<Text, Position>) -> Bool {
+  @has_exact_working(known) and known.get(@corner) == @position()
+}

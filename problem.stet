@@ -6,6 +6,7 @@ pub data Problem { corner: Text, reason: Reason }
 
 // A case that holds a Text names the control that's at fault.
 pub type Reason =
+  | duplicate
   | unknown_control(Text)
   | repeated_control(Text)
   | record_not_positive(Text)
@@ -13,10 +14,16 @@ pub type Reason =
   | north_is_not_north
   | east_is_not_east
   | overflow
+  // The rest are faults in an order of work that the caller chose.
+  | not_lost
+  | ordered_twice
+  | left_out
+  | before_its_control(Text)
 
 Problem is Shown {
   fn text(self) -> Text {
     detail = match @reason {
+      :duplicate => "the survey already has a corner of that name"
       :unknown_control(control) => "its control {control} is neither found nor lost"
       :repeated_control(control) => "it has {control} as a control twice"
       :record_not_positive(control) => "its record distance to {control} isn't more than 0"
@@ -24,6 +31,10 @@ Problem is Shown {
       :north_is_not_north => "its north control isn't north of its south control"
       :east_is_not_east => "its east control isn't east of its west control"
       :overflow => "{Overflow {}}"
+      :not_lost => "it's in the order of work, but isn't a lost corner"
+      :ordered_twice => "it's in the order of work twice"
+      :left_out => "it's lost, but isn't in the order of work"
+      :before_its_control(control) => "it comes before its control {control} in the order of work"
     }
 
     "corner {@corner}: {detail}"
