@@ -5,6 +5,7 @@ pub module
 
 must be proved
 
+import graph
 import ./fraction
 import ./method as methods { is_within_controls, obeys, restore_corner }
 import ./problem
@@ -50,6 +51,29 @@ pub fn Survey.add_lost(edit self, corner: Str, take method: Method) fails Proble
 
 fn Survey.refuse_duplicate(self, corner: Str) fails Problem {
   if @found.has(corner) or @lost.has(corner) { fail Problem { corner, reason: :duplicate } }
+}
+
+// Restores every lost corner, or fails with the first problem that it meets.
+pub fn Survey.restore(self) -> Plat fails Problem {
+  claim if succeeds { @is_solved_by(result.positions) }
+  claim if succeeds { @keeps_corners_within_controls(result.positions) }
+
+  @restore_in_order(@order_of_work())
+}
+
+// Returns the lost corners, each after any of its controls that are lost.
+pub fn Survey.order_of_work(self) -> List<Text> fails Problem {
+  var needs = List<(Text, Text)>()
+  for corner, method in @lost {
+    for control in method.controls() {
+      if @lost.has(control) { needs.push((corner, control)) }
+    }
+  }
+
+  match graph.dependency_order(@lost.keys(), needs) {
+    :sorted(order) => order
+    :cycle(corners) => fail Problem { corner: corners[0], reason: :cycle(corners) }
+  }
 }
 
 // Restores the lost corners in an order of your own, which has to have each of them once, after

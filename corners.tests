@@ -62,3 +62,61 @@ test "an order has to have each lost corner once, after its controls" {
 
   expect survey.restore_in_order(["N"]) fails Problem { corner: "N", reason: :not_lost }
 }
+
+test "the work is ordered so that controls come first" {
+  survey = section()
+  expect survey.order_of_work() == ["section", "quarter", "sixteenth"]
+  expect survey.restore() == survey.restore_in_order(["section", "quarter", "sixteenth"])
+}
+
+test "corners that don't depend on each other stay in the order that they were added" {
+  var survey = section()
+  for corner in ["z", "a", "m"] { survey.add_lost(corner, :single(tie("E", 1), tie("W", 1))) }
+  expect survey.order_of_work()[3..] == ["z", "a", "m"]
+}
+
+test "a survey with nothing lost has nothing to restore" {
+  expect Survey().restore().restorations.is_empty()
+}
+
+test "a cycle is reported, without the corners that only wait for it" {
+  var survey = section()
+  survey.add_lost("waits", :single(tie("a", 1), tie("N", 1)))
+  survey.add_lost("a", :single(tie("b", 1), tie("quarter", 1)))
+  survey.add_lost("b", :single(tie("N", 1), tie("c", 1)))
+  survey.add_lost("c", :single(tie("a", 1), tie("S", 1)))
+
+  problem = Problem { corner: "a", reason: :cycle(["a", "b", "c"]) }
+  expect survey.restore() fails found and found == problem
+  expect "{problem}" == "corner a: its controls form a cycle: a needs b needs c needs a"
+}
+
+test "a corner that controls itself is a cycle" {
+  var survey = section()
+  survey.add_lost("X", :single(tie("X", 1), tie("N", 1)))
+  expect survey.restore() fails Problem { corner: "X", reason: :cycle(["X"]) }
+}
+
+test "a control that was never added is reported" {
+  var survey = section()
+  survey.add_lost("X", :single(tie("quarter", 1), tie("typo", 1)))
+  expect survey.restore() fails Problem { corner: "X", reason: :unknown_control("typo") }
+}
+
+// Corner n is a third of the way from the origin to corner n - 1, which is 1/3^n of a link north.
+fn repeated_thirds(count: Int) -> Survey {
+  var survey = Survey()
+  survey.add_found("origin", at(0, 0))
+  survey.add_found("0", at(1, 0))
+  for n in 1..=count {
+    survey.add_lost("{n}", :single(tie("origin", 1), tie("{n - 1}", 2)))
+  }
+
+  survey
+}
+
+test "repeated splitting is exact up to 128 bits, and then is reported" {
+  last = repeated_thirds(80).restore().positions["80"]
+  expect "{last.northing}" == "1/147808829414345923316083210206383297601"
+  expect repeated_thirds(81).restore() fails Problem { corner: "81", reason: :overflow }
+}

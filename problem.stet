@@ -14,6 +14,8 @@ pub type Reason =
   | north_is_not_north
   | east_is_not_east
   | overflow
+  // Each of these corners is controlled by the next, and the last by the first.
+  | cycle(List<Text>)
   // The rest are faults in an order of work that the caller chose.
   | not_lost
   | ordered_twice
@@ -31,6 +33,7 @@ Problem is Shown {
       :north_is_not_north => "its north control isn't north of its south control"
       :east_is_not_east => "its east control isn't east of its west control"
       :overflow => "{Overflow {}}"
+      :cycle(corners) => "its controls form a cycle: {corners.join(" needs ")} needs {@corner}"
       :not_lost => "it's in the order of work, but isn't a lost corner"
       :ordered_twice => "it's in the order of work twice"
       :left_out => "it's lost, but isn't in the order of work"
