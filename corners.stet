@@ -7,7 +7,9 @@ must be proved
 
 import graph
 import ./fraction
-import ./method as methods { is_within_controls, obeys, restore_corner }
+import ./method as methods {
+  extends, is_within_controls, obeys, only_one_position_obeys, restore_corner,
+}
 import ./problem
 import ./proportion
 
@@ -56,6 +58,7 @@ fn Survey.refuse_duplicate(self, corner: Str) fails Problem {
 // Restores every lost corner, or fails with the first problem that it meets.
 pub fn Survey.restore(self) -> Plat fails Problem {
   claim if succeeds { @is_solved_by(result.positions) }
+  claim if succeeds { @has_no_solution_but(result.positions) }
   claim if succeeds { @keeps_corners_within_controls(result.positions) }
 
   @restore_in_order(@order_of_work())
@@ -80,12 +83,14 @@ pub fn Survey.order_of_work(self) -> List<Text> fails Problem {
 // any of its controls that are lost.
 pub fn Survey.restore_in_order(self, order: [Text]) -> Plat fails Problem {
   claim if succeeds { @is_solved_by(result.positions) }
+  claim if succeeds { @has_no_solution_but(result.positions) }
   claim if succeeds { @keeps_corners_within_controls(result.positions) }
   claim if succeeds { @is_worked_in(result.restorations, order) }
 
   var positions = copy @found, restorations = List<Restoration>()
   for at, corner in order {
-    invariant every name, position in @found { positions.get(name) == position }
+    invariant extends(positions, @found)
+    invariant @has_no_solution_but(positions)
     invariant every name, position in positions {
       @found.has(name) or (@lost.get(name) is some(how) and obeys(position, how, positions))
     }
@@ -98,6 +103,12 @@ pub fn Survey.restore_in_order(self, order: [Text]) -> Plat fails Problem {
     invariant @is_worked_in(restorations, order[..at])
 
     restored = restore_corner(corner, @method_if_ready(corner, positions), positions)
+    prove every other: Map<Text, Position> {
+      if @is_solved_by(other) { other.get(corner) == restored.position() }
+    } by {
+      only_one_position_obeys(restored.position(), other[corner], restored.method, positions, other)
+    }
+
     positions[corner] = restored.position()
     restorations.push(restored)
   }
@@ -129,11 +140,18 @@ fn Survey.method_if_ready(self, corner: Str, placed: Map<Text, Position>) -> Met
 // The found corners are where they were measured, each lost one obeys its method, and there are no
 // others.
 pub spec fn Survey.is_solved_by(self, positions: Map<Text, Position>) -> Bool {
-  (every corner, position in @found { positions.get(corner) == position })
+  extends(positions, @found)
     and (every corner, method in @lost {
       positions.get(corner) is some(position) and obeys(position, method, positions)
     })
     and every corner, _ in positions { @found.has(corner) or @lost.has(corner) }
+}
+
+// Any solution, however it was reached, has these corners in these positions.
+pub spec fn Survey.has_no_solution_but(self, positions: Map<Text, Position>) -> Bool {
+  every other: Map<Text, Position> {
+    if @is_solved_by(other) { extends(other, positions) }
+  }
 }
 
 pub spec fn Survey.keeps_corners_within_controls(self, positions: Map<Text, Position>) -> Bool {

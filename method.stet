@@ -2,7 +2,9 @@
 
 import ./fraction { Fraction, Overflow }
 import ./problem { Problem, Reason }
-import ./proportion { Proportion, RecordDistance, divides, is_between, proportion }
+import ./proportion {
+  Proportion, RecordDistance, divides, is_between, only_one_point_divides, proportion,
+}
 
 // Links north and east of any origin, on a plane.
 pub data Position { northing: Fraction, easting: Fraction }
@@ -151,4 +153,36 @@ pub spec fn Restoration.has_exact_working(self, known: Map<Text, Position>) -> B
 
 pub spec fn Restoration.explains(self, known: Map<Text, Position>) -> Bool {
   @has_exact_working(known) and known.get(@corner) == @position()
+}
+
+// `later` has all that `known` has, in the same positions.
+pub spec fn extends(later: Map<Text, Position>, known: Map<Text, Position>) -> Bool {
+  every corner, position in known { later.get(corner) == position }
+}
+
+// A method and its controls leave no choice of where the corner goes.
+pub proof fn only_one_position_obeys(
+  a: Position,
+  b: Position,
+  method: Method,
+  known: Map<Text, Position>,
+  later: Map<Text, Position>,
+) {
+  require obeys(a, method, known), obeys(b, method, later), extends(later, known)
+  claim a == b
+
+  if method is :single(from, to) {
+    (start, end) = (known[from.corner], known[to.corner])
+    only_one_point_divides(
+      a.northing, b.northing, start.northing, end.northing, from.record, to.record,
+    )
+    only_one_point_divides(a.easting, b.easting, start.easting, end.easting, from.record, to.record)
+  }
+
+  if method is :double(Cross { north, south, east, west }) {
+    (n, s) = (known[north.corner].northing, known[south.corner].northing)
+    (e, w) = (known[east.corner].easting, known[west.corner].easting)
+    only_one_point_divides(a.northing, b.northing, s, n, south.record, north.record)
+    only_one_point_divides(a.easting, b.easting, w, e, west.record, east.record)
+  }
 }

@@ -3,7 +3,7 @@
 
 part proofs/proportion
 
-import ./fraction { Fraction, Overflow, Rational }
+import ./fraction { Fraction, Overflow, Rational, equal_values_are_equal }
 
 // A distance from the original record, in links.
 pub type RecordDistance = Fraction where it.is_positive()

@@ -113,3 +113,17 @@ proof fn reduces(a: Int, b: Int, top: Int, bottom: Int) {
     lowest_terms_are_least(top, bottom, other.numerator.value(), other.denominator.value())
   }
 }
+
+// A value has only one form in lowest terms.
+pub proof fn equal_values_are_equal(a: Fraction, b: Fraction) {
+  require a.value().equals(b.value())
+  claim a == b
+
+  (a_top, a_bottom) = (a.numerator.value(), a.denominator.value())
+  (b_top, b_bottom) = (b.numerator.value(), b.denominator.value())
+  scaling_keeps_order(a_top, 0, b_bottom)
+  scaling_keeps_order(b_top, 0, a_bottom)
+  prove a.is_negative == b.is_negative and a_top * b_bottom == b_top * a_bottom
+  lowest_terms_are_least(a_top, a_bottom, b_top, b_bottom)
+  lowest_terms_are_least(b_top, b_bottom, a_top, a_bottom)
+}

@@ -169,3 +169,21 @@ proof fn scaled_alike(a: Rational, b: Rational, first: Rational, second: Rationa
   scaling_keeps_order(a.times(second).top, 0, b.times(first).bottom)
   scaling_keeps_order(b.times(first).top, 0, a.times(second).bottom)
 }
+
+pub proof fn only_one_point_divides(
+  a: Fraction,
+  b: Fraction,
+  start: Fraction,
+  end: Fraction,
+  first: RecordDistance,
+  second: RecordDistance,
+) {
+  require divides(a, start, end, first, second), divides(b, start, end, first, second)
+  claim a == b
+
+  only_the_mean_divides(a, start, end, first, second)
+  only_the_mean_divides(b, start, end, first, second)
+  mean = weighted_mean(start.value(), end.value(), first.value(), second.value())
+  transitive(a.value(), mean, b.value())
+  equal_values_are_equal(a, b)
+}

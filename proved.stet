@@ -1,0 +1,31 @@
+// Laws that compare several calls. This file is only here for its proofs.
+
+import ./corners { Position, Survey }
+
+// Restoring the same corners in any valid order gives the same positions. The two surveys may have
+// had their corners added in different orders too, since `==` on a Map ignores that.
+pub proof fn order_makes_no_difference(a: Survey, b: Survey, a_order: [Text], b_order: [Text]) {
+  require a.found == b.found, a.lost == b.lost
+  claim if a.restore_in_order(a_order) returns one and b.restore_in_order(b_order) returns other {
+    one.positions == other.positions
+  }
+
+  prove every positions: Map<Text, Position> {
+    a.is_solved_by(positions) == b.is_solved_by(positions)
+  } by {
+    same_solutions(a, b, positions)
+    same_solutions(b, a, positions)
+  }
+}
+
+proof fn same_solutions(a: Survey, b: Survey, positions: Map<Text, Position>) {
+  require a.found == b.found, a.lost == b.lost
+  claim if a.is_solved_by(positions) { b.is_solved_by(positions) }
+}
+
+// The order that the package chooses gives those positions too.
+pub proof fn chosen_order_makes_no_difference(survey: Survey, order: [Text]) {
+  claim if survey.restore() returns one and survey.restore_in_order(order) returns other {
+    one.positions == other.positions
+  }
+}
