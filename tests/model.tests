@@ -1,0 +1,171 @@
+// Compares the package with a plain model, which uses fractions of any size and none of the
+// package's code. The proofs say that an answer is right, and this that one is given.
+
+import big { Integer }
+import corners { Control, Cross, Fraction, Method, Position, Problem, Survey }
+import random
+
+data Exact { top: Integer, bottom: Integer }
+
+fn exact(top: Integer, bottom: Integer) -> Exact {
+  divisor = top.magnitude.gcd(bottom.magnitude).to_integer()
+  Exact { top: divided(top, divisor), bottom: divided(bottom, divisor) }
+}
+
+fn divided(number: Integer, divisor: Integer) -> Integer {
+  (number.div_rem_truncated(divisor) else panic("a bottom is never 0")).quotient
+}
+
+fn whole(n: Int) -> Exact {
+  Exact { top: Integer.from_int(n), bottom: Integer.from_int(1) }
+}
+
+// (a * of_a + b * of_b) / total
+fn mix(a: Exact, of_a: Int, b: Exact, of_b: Int, total: Int) -> Exact {
+  top = a.top.mul(b.bottom).mul_int(of_a).add(b.top.mul(a.bottom).mul_int(of_b))
+  exact(top, a.bottom.mul(b.bottom).mul_int(total))
+}
+
+fn is_less(a: Exact, b: Exact) -> Bool { mix(a, 1, b, -1, 1).top.negative }
+
+fn fits(n: Exact) -> Bool {
+  n.top.magnitude.bit_length() <= 128 and n.bottom.magnitude.bit_length() <= 128
+}
+
+fn written(n: Exact) -> Text {
+  if n.bottom == Integer.from_int(1) { "{n.top}" } else { "{n.top}/{n.bottom}" }
+}
+
+data Point { northing: Exact, easting: Exact }
+
+// A corner's name is its index in `points`.
+data Tie { corner: Int, links: Int }
+
+data Model { points: List<Point>, methods: List<Method> = [], overflows: Bool = false }
+
+fn Model.split(edit self, start: Exact, end: Exact, from: Tie, to: Tie) -> Exact {
+  point = mix(start, to.links, end, from.links, from.links + to.links)
+  figures = [point, mix(end, 1, start, -1, 1), mix(point, 1, start, -1, 1)]
+  if not figures.all(fits) { @overflows = true }
+  point
+}
+
+fn control(tie: Tie) -> Control {
+  Control { corner: "{tie.corner}", record: Fraction(tie.links) }
+}
+
+// These two add a lost corner, unless its controls don't span a line.
+
+fn Model.add_single(edit self, from: Tie, to: Tie) {
+  (start, end) = (@points[from.corner], @points[to.corner])
+  if start == end { return }
+  northing = @split(start.northing, end.northing, from, to)
+  easting = @split(start.easting, end.easting, from, to)
+  @points.push(Point { northing, easting })
+  @methods.push(:single(control(from), control(to)))
+}
+
+fn Model.add_double(edit self, take ties: List<Tie>) {
+  ties[..2].sort_with((a, b) => is_less(@points[a.corner].northing, @points[b.corner].northing))
+  ties[2..].sort_with((a, b) => is_less(@points[a.corner].easting, @points[b.corner].easting))
+  [south, north, west, east] = ties else panic("a double proportion has four controls")
+  (s, n) = (@points[south.corner].northing, @points[north.corner].northing)
+  (w, e) = (@points[west.corner].easting, @points[east.corner].easting)
+  if s == n or w == e { return }
+
+  northing = @split(s, n, south, north)
+  easting = @split(w, e, west, east)
+  @points.push(Point { northing, easting })
+  @methods.push(:double(Cross {
+    north: control(north),
+    south: control(south),
+    east: control(east),
+    west: control(west),
+  }))
+}
+
+const found_count = 4
+
+// Each lost corner is controlled by some of the six before it, so denominators soon grow.
+fn random_model(edit rng: random.Rng, found: [(Int, Int)]) -> Model {
+  var model = Model {
+    points: found.map(((n, e)) => Point { northing: whole(n), easting: whole(e) }),
+  }
+
+  for _ in 0..rng.below(20) {
+    var recent = List.filled_by(min(model.points.size, 6), back => model.points.size - 1 - back)
+    rng.shuffle(edit recent)
+    ties = recent[..4].map(corner => Tie { corner, links: 1 + rng.below(8000) })
+    if rng.below(2) == 0 { model.add_single(ties[0], ties[1]) } else { model.add_double(ties) }
+  }
+
+  model
+}
+
+test "random surveys get the model's positions, or overflow just when the model says so" {
+  var restored = 0, overflowed = 0
+  for seed in 0..200 {
+    var rng = random.new(u64(seed))
+    found = List.filled_by(found_count, _ => (rng.below(16_000) - 8000, rng.below(16_000) - 8000))
+    model = random_model(edit rng, found)
+
+    var survey = Survey(), shuffled = List.filled_by(model.methods.size, at => at)
+    rng.shuffle(edit shuffled)
+    for at in shuffled { survey.add_lost("{found_count + at}", model.methods[at]) }
+    for at, (n, e) in found {
+      survey.add_found("{at}", Position { northing: Fraction(n), easting: Fraction(e) })
+    }
+
+    as_built = List.filled_by(model.methods.size, at => "{found_count + at}")
+    if model.overflows {
+      expect survey.restore() fails Problem { reason: :overflow, .. }
+      expect survey.restore_in_order(as_built) fails Problem { reason: :overflow, .. }
+      overflowed += 1
+      continue
+    }
+
+    positions = survey.restore().positions
+    expect survey.restore_in_order(as_built).positions == positions
+    for at, point in model.points {
+      expect "{positions["{at}"].northing}" == written(point.northing)
+      expect "{positions["{at}"].easting}" == written(point.easting)
+    }
+
+    restored += 1
+  }
+
+  expect restored >= 20 and overflowed >= 20
+}
+
+// Corners 0 to 4 are lost, and 5 to 9 aren't.
+type Pick = Int where 0 <= it <= 9
+
+test "a cycle is reported exactly when there is one" (picks: [(Pick, Pick); 5]) {
+  var survey = Survey()
+  for corner, (a, b) in picks {
+    survey.add_lost(
+      "{corner}",
+      :single(control(Tie { corner: a, links: 1 }), control(Tie { corner: b, links: 1 })),
+    )
+  }
+
+  var is_placed = List.filled_by(10, corner => corner >= 5)
+  for _ in 0..5 {
+    for corner, (a, b) in picks { is_placed[corner] = is_placed[a] and is_placed[b] }
+  }
+
+  order = survey.order_of_work() catch problem {
+    expect is_placed.has(false)
+    :cycle(cycle) = problem.reason else panic("only a cycle prevents an order")
+    for at, corner in cycle {
+      expect survey.lost[corner].controls().has(cycle[(at + 1) % cycle.size])
+    }
+
+    return
+  }
+
+  expect not is_placed.has(false) and order.sorted() == ["0", "1", "2", "3", "4"]
+  for at, corner in order {
+    expect survey.lost[corner].controls().all(name => not order[at..].has(name))
+  }
+}
