@@ -16,6 +16,7 @@ import ./proportion
 pub type Proportion = proportion.Proportion
 
 pub type Fraction = fraction.Fraction
+pub type Overflow = fraction.Overflow
 pub type Position = methods.Position
 pub type Control = methods.Control
 pub type Cross = methods.Cross

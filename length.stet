@@ -1,0 +1,113 @@
+// Lengths as surveyors write them, in chains and links.
+
+pub module
+
+import big { Integer, Nat }
+import ./fraction { Fraction, Overflow, Rational }
+
+const links_per_chain = 100
+
+// Returns the number of links in so many chains and links, so `chains(40, 12)` is 4012.
+pub fn chains(chains: Int, links: Int = 0) -> Fraction {
+  claim result.value().equals(Rational { top: chains * 100 + links, bottom: 1 })
+
+  total = Integer.from_int(chains).mul_int(links_per_chain).add_int(links)
+  Fraction.from_big(total, Integer.from_int(1)) catch _ { panic("the total has at most 71 bits") }
+}
+
+pub data NotALength { text: Text }
+
+NotALength is Shown {
+  fn text(self) -> Text {
+    "\"{@text}\" isn't a length such as 40.12 ch or 40 ch 12 1/2 lk"
+  }
+}
+
+// A number that isn't negative, of any size and in any terms.
+data Amount { top: Nat, bottom: Nat }
+
+// Reads chains, links or both, as in "79.96 ch", "12 1/2 lk" or "40 ch 12.5 lk", and returns links.
+// A minus sign at the start applies to the whole length.
+pub fn parse_length(text: Str) -> Fraction fails NotALength | Overflow {
+  trimmed = text.trim()
+  unsigned = trimmed.trim_prefix("-")
+  Amount { top, bottom } = read_links(unsigned.words().list()) else fail NotALength { text }
+  signed = Integer.from_sign_and_magnitude(trimmed.starts_with("-"), top)
+  Fraction.from_big(signed, bottom.to_integer())
+}
+
+fn read_links(words: [Str]) -> Amount? {
+  unit_at = words.find_where(word => word is "ch" | "chs" | "chain" | "chains")
+    else return read_with_link_unit(words)
+
+  chains = try read_number(words[..unit_at])
+  links = Amount { ..chains, top: chains.top.mul(Nat.from_u64(links_per_chain)) }
+  rest = words[unit_at + 1..]
+  if rest.is_empty() { links } else { add(links, try read_with_link_unit(rest)) }
+}
+
+fn read_with_link_unit(words: [Str]) -> Amount? {
+  if (try words.last()) is not "lk" | "lks" | "link" | "links" { return none }
+  read_number(words[..words.size - 1])
+}
+
+fn read_number(words: [Str]) -> Amount? {
+  match words {
+    [word] => read_decimal(word) else read_ratio(word)
+    [whole, part] =>
+      add(Amount { top: try read_digits(whole), bottom: Nat.from_u64(1) }, try read_ratio(part))
+    else => none
+  }
+}
+
+fn read_decimal(word: Str) -> Amount? {
+  (whole, after_point) = word.cut('.')
+  places = after_point else ""
+  Amount { top: try read_digits("{whole}{places}"), bottom: Nat.from_u64(10).pow(places.size) }
+}
+
+fn read_ratio(word: Str) -> Amount? {
+  (top, bottom) = word.cut('/')
+  amount = Amount { top: try read_digits(top), bottom: try read_digits(try bottom) }
+  if amount.bottom.is_zero() { none } else { amount }
+}
+
+fn read_digits(digits: Str) -> Nat? { Nat.parse_decimal(digits, digits.size) }
+
+fn add(a: Amount, b: Amount) -> Amount {
+  Amount { top: a.top.mul(b.bottom).add(b.top.mul(a.bottom)), bottom: a.bottom.mul(b.bottom) }
+}
+
+// Writes a number of links exactly, as in "40 ch 12 1/2 lk". `parse_length` reads it back.
+pub fn format_length(links: Fraction) -> Text { "{sign(links)}{magnitude(links).in_chains()}" }
+
+// Writes a mixed number, as in "4012 1/2".
+pub fn format_number(number: Fraction) -> Text { "{sign(number)}{magnitude(number).mixed()}" }
+
+fn sign(number: Fraction) -> Str {
+  if number.is_negative { "-" } else { "" }
+}
+
+fn magnitude(number: Fraction) -> Amount {
+  Amount { top: number.top().magnitude, bottom: number.bottom().magnitude }
+}
+
+fn Amount.in_chains(self) -> Text {
+  (chains, rest) = divide(@top, @bottom.mul(Nat.from_u64(links_per_chain)))
+  links = Amount { top: rest, bottom: @bottom }.mixed()
+  if chains.is_zero() { return "{links} lk" }
+  if rest.is_zero() { "{chains} ch" } else { "{chains} ch {links} lk" }
+}
+
+fn Amount.mixed(self) -> Text {
+  (whole, rest) = divide(@top, @bottom)
+  if rest.is_zero() { return "{whole}" }
+  common = rest.gcd(@bottom)
+  part = "{divide(rest, common).0}/{divide(@bottom, common).0}"
+  if whole.is_zero() { part } else { "{whole} {part}" }
+}
+
+fn divide(number: Nat, divisor: Nat) -> (Nat, Nat) {
+  division = number.div_rem(divisor) else panic("a denominator isn't 0")
+  (division.quotient, division.remainder)
+}

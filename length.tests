@@ -1,0 +1,64 @@
+test "a chain is 100 links" {
+  expect chains(40, 12) == Fraction(4012) and chains(80) == Fraction(8000)
+  expect "{chains(Int.max_value(), Int.max_value())}" == "931560575722332356507"
+}
+
+test "lengths are read exactly" {
+  expect parse_length("79.96 ch") == Fraction(7996)
+  expect parse_length(" 40 chs  12.5 lks ") == Fraction(8025, 2)
+  expect parse_length("40 chains 12 1/2 links") == Fraction(8025, 2)
+  expect parse_length("1/3 ch") == Fraction(100, 3)
+  expect parse_length(".1 lk") == Fraction(1, 10)
+  expect parse_length("-1 ch 5 lk") == Fraction(-105)
+  expect parse_length("-0 lk") == Fraction(0)
+  expect parse_length("0.5{"0".repeat(6000)} lk") == Fraction(1, 2)
+}
+
+test "anything else is refused, and a unit is never guessed" {
+  text = each(
+    "",
+    "-",
+    "40",
+    "ch",
+    "lk",
+    ". lk",
+    "40 ch 12",
+    "40 ch lk",
+    "12 lk 40 ch",
+    "1 ch 2 ch",
+    "1 ch -5 lk",
+    "--1 lk",
+    "1/0 lk",
+    "1/ lk",
+    "1.5/2 lk",
+    "1.2.3 lk",
+    "1 2 lk",
+    "1.5 1/2 lk",
+    "1e3 lk",
+    "40 ft",
+  )
+  expect parse_length(text) fails NotALength(problem) and problem.text == text
+}
+
+test "a length that needs more than 128 bits is reported" {
+  expect parse_length("0.{"0".repeat(37)}1 lk") succeeds
+  expect parse_length("0.{"0".repeat(38)}1 lk") fails Overflow {}
+  expect parse_length("340282366920938463463374607431768211456 lk") fails Overflow {}
+}
+
+test "lengths are written in chains and links" {
+  expect format_length(Fraction(8025, 2)) == "40 ch 12 1/2 lk"
+  expect format_length(Fraction(-8000)) == "-80 ch"
+  expect format_length(Fraction(301, 3)) == "1 ch 1/3 lk"
+  expect format_length(Fraction(0)) == "0 lk"
+  expect format_number(Fraction(-8025, 2)) == "-4012 1/2"
+}
+
+test "what's written reads back" (links: Fraction) {
+  expect parse_length(format_length(links)) == links
+  expect parse_length("{format_number(links)} lk") == links
+}
+
+test "no text makes the reader panic" (text: Str) {
+  _ = parse_length(text) catch _ { return }
+}
