@@ -12,6 +12,7 @@ import ./method as methods {
 }
 import ./problem
 import ./proportion
+import ./report { write_report }
 
 pub type Proportion = proportion.Proportion
 
@@ -135,6 +136,10 @@ fn Survey.method_if_ready(self, corner: Str, placed: Map<Text, Position>) -> Met
 
   method
 }
+
+// Lists each restored corner's controls, the record and measured lengths, the ratios and each step
+// of the arithmetic.
+pub fn Plat.report(self) -> Text { write_report(@restorations, @positions) }
 
 // The rest is for claims, and is never compiled.
 

@@ -111,3 +111,19 @@ fn divide(number: Nat, divisor: Nat) -> (Nat, Nat) {
   division = number.div_rem(divisor) else panic("a denominator isn't 0")
   (division.quotient, division.remainder)
 }
+
+// Writes the length of a line, given its latitude and departure. Most such lengths are irrational,
+// and those are given to the nearest hundredth of a link, after the word "about".
+internal fn format_diagonal(latitude: Fraction, departure: Fraction) -> Text {
+  (a, b) = (magnitude(latitude), magnitude(departure))
+  (rise, run, bottom) = (a.top.mul(b.bottom), b.top.mul(a.bottom), a.bottom.mul(b.bottom))
+  square = rise.pow(2).add(run.pow(2))
+  root = square.sqrt()
+  if root.pow(2) == square { return Amount { top: root, bottom }.in_chains() }
+
+  // Counting two-hundredths of a link, adding one and halving rounds to the nearest hundredth.
+  halves = divide(square.mul(Nat.from_u64(200 * 200)).sqrt(), bottom).0
+  (links, hundredths) = divide(halves.add(Nat.from_u64(1)).shr(1), Nat.from_u64(100))
+  (chains, rest) = divide(links, Nat.from_u64(links_per_chain))
+  "about {chains} ch {rest}.{hundredths.decimal().pad_start(2, '0')} lk"
+}

@@ -62,3 +62,12 @@ test "what's written reads back" (links: Fraction) {
 test "no text makes the reader panic" (text: Str) {
   _ = parse_length(text) catch _ { return }
 }
+
+test "a line's length is exact if it's rational, and otherwise says that it isn't" {
+  expect format_diagonal(Fraction(-8025, 2), Fraction(0)) == "40 ch 12 1/2 lk"
+  expect format_diagonal(Fraction(3, 7), Fraction(-4, 7)) == "5/7 lk"
+  expect format_diagonal(Fraction(1), Fraction(1)) == "about 0 ch 1.41 lk"
+  expect format_diagonal(Fraction(1), Fraction(2)) == "about 0 ch 2.24 lk"
+  expect format_diagonal(Fraction(8000), Fraction(30)) == "about 80 ch 0.06 lk"
+  expect format_diagonal(Fraction(7_999_999, 1000), Fraction(1)) == "about 80 ch 0.00 lk"
+}

@@ -1,0 +1,105 @@
+import corners { Cross, Fraction, Position, Survey }
+import corners/length { parse_length }
+import ../helpers { at, tie }
+
+fn section(north: Position, west: Position, record: Int) -> Survey {
+  var survey = Survey()
+  survey.add_found("N", north)
+  survey.add_found("S", at(-4010, -25))
+  survey.add_found("E", at(55, 4021))
+  survey.add_found("W", west)
+  survey.add_lost("quarter", :single(tie("section", 3000), tie("N", record)))
+  cross = Cross {
+    north: tie("N", 3000 + record),
+    south: tie("S", 4000),
+    east: tie("E", 3000),
+    west: tie("W", record),
+  }
+
+  survey.add_lost("section", :double(cross))
+  survey
+}
+
+test "the report has each corner's controls, lengths and ratios" {
+  expect section(at(8030, 70), at(-90, -4000), 5000).restore().report() == """
+    Corners restored by proportionate measurement, in the order of work.
+    Figures are in links, at 100 to a chain. Each is exact unless it says "about".
+
+    1. section, by double proportion
+       Control  Corner  Status  Northing  Easting  Record distance
+       South    S       found   -4010     -25      40 ch
+       North    N       found   8030      70       80 ch
+       West     W       found   -90       -4000    50 ch
+       East     E       found   55        4021     30 ch
+
+       Record length, south to north  4000 + 8000 = 12000 (120 ch)
+       Ratio, from south              4000 ÷ 12000 = 1/3
+       Measured latitude              8030 - (-4010) = 12040 (120 ch 40 lk)
+       Latitude to corner             12040 × (1/3) = 4013 1/3
+       Restored northing              (-4010) + (4013 1/3) = 3 1/3
+       Record length, west to east    5000 + 3000 = 8000 (80 ch)
+       Ratio, from west               5000 ÷ 8000 = 5/8
+       Measured departure             4021 - (-4000) = 8021 (80 ch 21 lk)
+       Departure to corner            8021 × (5/8) = 5013 1/8
+       Restored easting               (-4000) + (5013 1/8) = 1013 1/8
+
+    2. quarter, by single proportion
+       Control  Corner   Status    Northing  Easting   Record distance
+       From     section  restored  3 1/3     1013 1/8  30 ch
+       To       N        found     8030      70        50 ch
+
+       Record length        3000 + 5000 = 8000 (80 ch)
+       Ratio                3000 ÷ 8000 = 3/8
+       Measured latitude    8030 - (3 1/3) = 8026 2/3 (80 ch 26 2/3 lk)
+       Measured departure   70 - (1013 1/8) = -943 1/8 (-9 ch 43 1/8 lk)
+       Measured length      √((8026 2/3)² + (-943 1/8)²) = about 80 ch 81.88 lk
+       Latitude to corner   (8026 2/3) × (3/8) = 3010
+       Departure to corner  (-943 1/8) × (3/8) = -353 43/64
+       Restored northing    (3 1/3) + 3010 = 3013 1/3
+       Restored easting     (1013 1/8) + (-353 43/64) = 659 29/64
+
+    """
+}
+
+fn figure(text: Str) -> Fraction { parse_length("{text.trim_chars(ascii_set("()"))} lk") }
+
+// Does the sum in a line such as "8030 - (3 1/3)".
+fn work_by_hand(sum: Str) -> Fraction {
+  if sum.cut_text(" + ") is (a, some(b)) { return figure(a).plus(figure(b)) }
+  if sum.cut_text(" - ") is (a, some(b)) { return figure(a).minus(figure(b)) }
+  if sum.cut_text(" × ") is (a, some(b)) { return figure(a).times(figure(b)) }
+  if sum.cut_text(" ÷ ") is (a, some(b)) { return figure(a).over(figure(b)) }
+  panic("{sum} isn't a sum")
+}
+
+test "an examiner who redoes each step gets the same positions" (
+  n: u16,
+  e: i16,
+  w: u16,
+  record: u16,
+) {
+  plat = section(at(n, e), at(e, -Int(w)), Int(record) + 1).restore()
+  var restored = List<Fraction>()
+  for line in plat.report().lines() {
+    (label, some(working)) = line.trim().cut_text("  ") else continue
+    (sum, some(answer)) = working.trim().cut_text(" = ") else continue
+    if label == "Measured length" { continue }
+
+    by_hand = work_by_hand(sum)
+    (in_links, in_chains) = answer.cut_text(" (")
+    expect figure(in_links) == by_hand
+    if in_chains is some(length) { expect parse_length(length.trim_suffix(")")) == by_hand }
+    if label.starts_with("Restored") { restored.push(by_hand) }
+  }
+
+  (first, second) = (plat.positions["section"], plat.positions["quarter"])
+  expect restored == [first.northing, first.easting, second.northing, second.easting]
+}
+
+test "a corner's name can't add a line to the report" {
+  var survey = Survey()
+  survey.add_found("A\nforged", at(0, 0))
+  survey.add_found("B", at(0, 8000))
+  survey.add_lost("X\nforged", :single(tie("A\nforged", 1), tie("B", 1)))
+  expect not survey.restore().report().lines().any(line => line.trim().starts_with("forged"))
+}
