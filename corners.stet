@@ -4,6 +4,7 @@
 pub module
 
 must be proved
+must only panic explicitly
 
 import graph
 import ./fraction
@@ -44,24 +45,39 @@ pub type Plat {
 pub fn Survey.new() -> Survey { Survey { found: Map(), lost: Map() } }
 
 pub fn Survey.add_found(edit self, corner: Str, position: Position) fails Problem {
-  @refuse_duplicate(corner)
+  claim fails == (old self).has(corner)
+  claim if succeeds { @found.get(corner) == position } else { identical(self, old self) }
+  claim every other: Text {
+    other == corner or @found.get(other) == (old @found).get(other)
+  }
+
+  claim identical(@lost, old @lost)
+
+  if @has(corner) { fail Problem { corner, reason: :duplicate } }
   @found[corner] = position
 }
 
 pub fn Survey.add_lost(edit self, corner: Str, take method: Method) fails Problem {
-  @refuse_duplicate(corner)
+  claim fails == (old self).has(corner)
+  claim if succeeds { @lost.get(corner) == method } else { identical(self, old self) }
+  claim every other: Text {
+    other == corner or @lost.get(other) == (old @lost).get(other)
+  }
+
+  claim identical(@found, old @found)
+
+  if @has(corner) { fail Problem { corner, reason: :duplicate } }
   @lost[corner] = method
 }
 
-fn Survey.refuse_duplicate(self, corner: Str) fails Problem {
-  if @found.has(corner) or @lost.has(corner) { fail Problem { corner, reason: :duplicate } }
-}
+pub fn Survey.has(self, corner: Str) -> Bool { @found.has(corner) or @lost.has(corner) }
 
 // Restores every lost corner, or fails with the first problem that it meets.
 pub fn Survey.restore(self) -> Plat fails Problem {
   claim if succeeds { @is_solved_by(result.positions) }
   claim if succeeds { @has_no_solution_but(result.positions) }
   claim if succeeds { @keeps_corners_within_controls(result.positions) }
+  claim if succeeds { @is_worked_in(result.restorations) }
 
   @restore_in_order(@order_of_work())
 }
@@ -77,7 +93,10 @@ pub fn Survey.order_of_work(self) -> List<Text> fails Problem {
 
   match graph.dependency_order(@lost.keys(), needs) {
     :sorted(order) => order
-    :cycle(corners) => fail Problem { corner: corners[0], reason: :cycle(corners) }
+    :cycle(corners) => {
+      corner = corners.first() else panic("a cycle has at least one corner")
+      fail Problem { corner, reason: :cycle(corners) }
+    }
   }
 }
 
@@ -87,7 +106,8 @@ pub fn Survey.restore_in_order(self, order: [Text]) -> Plat fails Problem {
   claim if succeeds { @is_solved_by(result.positions) }
   claim if succeeds { @has_no_solution_but(result.positions) }
   claim if succeeds { @keeps_corners_within_controls(result.positions) }
-  claim if succeeds { @is_worked_in(result.restorations, order) }
+  claim if succeeds { @is_worked_in(result.restorations) }
+  claim if succeeds { follows(result.restorations, order) }
 
   var positions = copy @found, restorations = List<Restoration>()
   for at, corner in order {
@@ -102,7 +122,9 @@ pub fn Survey.restore_in_order(self, order: [Text]) -> Plat fails Problem {
     }
 
     invariant every restored in restorations { restored.explains(positions) }
-    invariant @is_worked_in(restorations, order[..at])
+    invariant every restored in restorations { @lost.get(restored.corner) == restored.method }
+    invariant every name, _ in positions { @found.has(name) or order[..at].has(name) }
+    invariant follows(restorations, order[..at])
 
     restored = restore_corner(corner, @method_if_ready(corner, positions), positions)
     prove every other: Map<Text, Position> {
@@ -166,9 +188,14 @@ pub spec fn Survey.keeps_corners_within_controls(self, positions: Map<Text, Posi
   }
 }
 
-// The working is for these corners in this order, each by the method that it was given.
-pub spec fn Survey.is_worked_in(self, restorations: [Restoration], order: [Text]) -> Bool {
-  restorations.size == order.size and every at, restored in restorations {
-    restored.corner == order[at] and @lost.get(restored.corner) == restored.method
-  }
+// There's working for every lost corner, and all of it is by the methods that were given.
+pub spec fn Survey.is_worked_in(self, restorations: [Restoration]) -> Bool {
+  (every corner, _ in @lost {
+    any restored in restorations { restored.corner == corner }
+  }) and every restored in restorations { @lost.get(restored.corner) == restored.method }
+}
+
+pub spec fn follows(restorations: [Restoration], order: [Text]) -> Bool {
+  restorations.size == order.size
+    and every at, restored in restorations { restored.corner == order[at] }
 }

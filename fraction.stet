@@ -100,6 +100,7 @@ internal fn Fraction.from_big(top: Integer, bottom: Integer) -> Fraction fails O
   numerator = quotient(top.magnitude, divisor)
   denominator = quotient(bottom.magnitude, divisor)
   proof reduces(top.magnitude.value(), bottom.value(), numerator.value(), denominator.value())
+  proof top.magnitude.equals_by_value(Nat { limbs: [] })
   Fraction {
     is_negative: top.negative,
     numerator: narrow(numerator) else fail Overflow {},
@@ -124,6 +125,7 @@ internal fn Fraction.bottom(self) -> Integer {
 // Euclid's algorithm. big has a gcd too, but proofs can't rely on it.
 fn common_divisor(first: Nat, second: Nat) -> Nat {
   claim result.value() == gcd(first.value(), second.value())
+  claim terminates
 
   var a = copy first, b = copy second
   loop {

@@ -57,7 +57,7 @@ fn control_rows(
     ["Control", "Corner", "Status", "Northing", "Easting", "Record distance"],
   ]
   for (role, Control { corner, record }) in controls {
-    Position { northing, easting } = positions[corner]
+    Position { northing, easting } = positions.get(corner) else panic("a plat has every control")
     status = if lost.has(corner) { "restored" } else { "found" }
     rows.push([
       role,
