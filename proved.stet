@@ -2,11 +2,20 @@
 
 import ./corners { Position, Survey }
 
-// Restoring the same corners in any valid order gives the same positions. The two surveys may have
-// had their corners added in different orders too, since `==` on a Map ignores that.
+// Restoring the same corners in any valid order gives the same positions, whether the caller or the
+// package chooses the order. The two surveys may have had their corners added in different orders
+// too, since `==` on a Map ignores that.
 pub proof fn order_makes_no_difference(a: Survey, b: Survey, a_order: [Text], b_order: [Text]) {
   require a.found == b.found, a.lost == b.lost
   claim if a.restore_in_order(a_order) returns one and b.restore_in_order(b_order) returns other {
+    one.positions == other.positions
+  }
+
+  claim if a.restore() returns one and b.restore_in_order(b_order) returns other {
+    one.positions == other.positions
+  }
+
+  claim if a.restore() returns one and b.restore() returns other {
     one.positions == other.positions
   }
 
@@ -21,11 +30,4 @@ pub proof fn order_makes_no_difference(a: Survey, b: Survey, a_order: [Text], b_
 proof fn same_solutions(a: Survey, b: Survey, positions: Map<Text, Position>) {
   require a.found == b.found, a.lost == b.lost
   claim if a.is_solved_by(positions) { b.is_solved_by(positions) }
-}
-
-// The order that the package chooses gives those positions too.
-pub proof fn chosen_order_makes_no_difference(survey: Survey, order: [Text]) {
-  claim if survey.restore() returns one and survey.restore_in_order(order) returns other {
-    one.positions == other.positions
-  }
 }
