@@ -120,3 +120,15 @@ test "repeated splitting is exact up to 128 bits, and then is reported" {
   expect "{last.northing}" == "1/147808829414345923316083210206383297601"
   expect repeated_thirds(81).restore() fails Problem { corner: "81", reason: :overflow }
 }
+
+test "a long chain of dependent corners is restored, though it's added last first" {
+  count = 20_000
+  var survey = Survey()
+  survey.add_found("origin", at(0, 0))
+  survey.add_found("{count}", at(count, 0))
+  for n in 1..count {
+    survey.add_lost("{n}", :single(tie("origin", n), tie("{n + 1}", 1)))
+  }
+
+  expect survey.restore().positions["1"] == at(1, 0)
+}
