@@ -129,6 +129,7 @@ fn common_divisor(first: Nat, second: Nat) -> Nat {
 
   var a = copy first, b = copy second
   loop {
+    // Taking a remainder keeps the gcd, and the gcd of a and 0 is a.
     invariant gcd(a.value(), b.value()) == gcd(first.value(), second.value())
     decreases b.value()
 
@@ -160,7 +161,6 @@ fn narrow(number: Nat) -> U128? {
     [low, high] => U128 { high, low }
     else => {
       proof big.value_split_at_limb(number.limbs, number.limbs.size - 1)
-      proof big.value_split_at_limb(number.limbs, 2)
       none
     }
   }

@@ -41,13 +41,10 @@ pub fn proportion(
   proof over_equals(first.value(), record.value(), exact.record)
   ratio = first.over(record)
   measured = end.minus(start)
-  proof transitive(ratio.value(), first.value().over(record.value()), exact.ratio)
   proof times_equals(measured.value(), exact.measured, ratio.value(), exact.ratio)
   offset = measured.times(ratio)
-  proof transitive(offset.value(), measured.value().times(ratio.value()), exact.offset)
   proof plus_equals(start.value(), offset.value(), exact.offset)
   restored = start.plus(offset)
-  proof transitive(restored.value(), start.value().plus(offset.value()), exact.restored)
   proof figures_divide(restored, start, end, first, second)
   proof dividing_is_between(restored, start, end, first, second)
   Proportion { start, end, record, ratio, measured, offset, restored }

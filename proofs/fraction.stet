@@ -33,12 +33,6 @@ proof fn gcd_divides(a: Int, b: Int) {
   require a >= 0, b > 0
   claim gcd(a, b) > 0
   claim a / gcd(a, b) * gcd(a, b) == a and b / gcd(a, b) * gcd(a, b) == b
-
-  parts = cofactors(a, b)
-  prove parts.of_b * gcd(a, b) == b
-  prove gcd(a, b) > 0
-  division_is_unique(a, gcd(a, b), parts.of_a, 0)
-  division_is_unique(b, gcd(a, b), parts.of_b, 0)
 }
 
 proof fn cancel(a: Int, b: Int, factor: Int) {
@@ -51,12 +45,8 @@ proof fn coprime(a: Int, b: Int, x: Int, y: Int) {
   require a >= 0, b > 0, x * a + y * b == 1
   claim gcd(a, b) == 1
 
-  gcd_divides(a, b)
   parts = cofactors(a, b)
-  multiply_both_sides(parts.of_a * gcd(a, b), a, x)
-  multiply_both_sides(parts.of_b * gcd(a, b), b, y)
   prove (x * parts.of_a + y * parts.of_b) * gcd(a, b) == 1
-  scaling_keeps_order(x * parts.of_a + y * parts.of_b, 0, gcd(a, b))
 }
 
 // Any other way to write a fraction that's in lowest terms has parts at least as large.
@@ -67,15 +57,11 @@ proof fn lowest_terms_are_least(top: Int, bottom: Int, other_top: Int, other_bot
 
   x = bezout(top, bottom).of_a
   y = bezout(top, bottom).of_b
-  scale = x * other_top + y * other_bottom
   multiply_both_sides(x * top + y * bottom, 1, other_bottom)
-  multiply_both_sides(x * top + y * bottom, 1, other_top)
-  multiply_both_sides(other_top * bottom, top * other_bottom, x)
-  multiply_both_sides(other_top * bottom, top * other_bottom, y)
+
+  // The other parts are a whole multiple of these.
+  scale = x * other_top + y * other_bottom
   prove other_bottom == scale * bottom and other_top == scale * top
-  scaling_keeps_order(scale, 0, bottom)
-  mul_monotonic(1, scale, bottom)
-  mul_monotonic(1, scale, top)
 }
 
 // Dividing by the gcd keeps a fraction's value, and leaves it in lowest terms.
@@ -90,16 +76,8 @@ proof fn reduces(a: Int, b: Int, top: Int, bottom: Int) {
   }
 
   divisor = gcd(a, b)
-  scaling_keeps_order(top, 0, divisor)
-  scaling_keeps_order(bottom, 0, divisor)
-  multiply_both_sides(top * divisor, a, bottom)
-  multiply_both_sides(bottom * divisor, b, top)
-
   x = bezout(a, b).of_a
   y = bezout(a, b).of_b
-  multiply_both_sides(top * divisor, a, x)
-  multiply_both_sides(bottom * divisor, b, y)
-  cancel(x * top + y * bottom, 1, divisor)
   coprime(top, bottom, x, y)
 
   prove every other: Fraction {
@@ -107,9 +85,9 @@ proof fn reduces(a: Int, b: Int, top: Int, bottom: Int) {
       top <= other.numerator.value() and bottom <= other.denominator.value()
     }
   } by {
-    multiply_both_sides(top * divisor, a, other.denominator.value())
-    multiply_both_sides(bottom * divisor, b, other.numerator.value())
     cancel(other.numerator.value() * bottom, top * other.denominator.value(), divisor)
+
+    // So if the reduced parts don't fit in 128 bits, no others do.
     lowest_terms_are_least(top, bottom, other.numerator.value(), other.denominator.value())
   }
 }
@@ -121,9 +99,6 @@ pub proof fn equal_values_are_equal(a: Fraction, b: Fraction) {
 
   (a_top, a_bottom) = (a.numerator.value(), a.denominator.value())
   (b_top, b_bottom) = (b.numerator.value(), b.denominator.value())
-  scaling_keeps_order(a_top, 0, b_bottom)
-  scaling_keeps_order(b_top, 0, a_bottom)
-  prove a.is_negative == b.is_negative and a_top * b_bottom == b_top * a_bottom
   lowest_terms_are_least(a_top, a_bottom, b_top, b_bottom)
   lowest_terms_are_least(b_top, b_bottom, a_top, a_bottom)
 }

@@ -5,29 +5,11 @@ part of proportion
 proof fn same_sign(a: Rational, b: Rational) {
   require a.equals(b)
   claim (a.top > 0) == (b.top > 0)
-
-  scaling_keeps_order(a.top, 0, b.bottom)
-  scaling_keeps_order(b.top, 0, a.bottom)
 }
 
 proof fn transitive(a: Rational, b: Rational, c: Rational) {
   require a.equals(b), b.equals(c)
   claim a.equals(c)
-
-  multiply_both_sides(a.top * b.bottom, b.top * a.bottom, c.bottom)
-  multiply_both_sides(b.top * c.bottom, c.top * b.bottom, a.bottom)
-  scaling_keeps_order(a.top * c.bottom, c.top * a.bottom, b.bottom)
-}
-
-proof fn overflows_alike(a: Rational, b: Rational) {
-  require a.equals(b)
-  claim if a.overflows() { b.overflows() }
-
-  prove every fraction: Fraction {
-    if fraction.value().equals(b) { fraction.value().equals(a) }
-  } by {
-    transitive(fraction.value(), b, a)
-  }
 }
 
 // An operation gives the same value, in whatever terms its operands are written.
@@ -36,28 +18,18 @@ proof fn plus_equals(a: Rational, b: Rational, same_b: Rational) {
   require b.equals(same_b)
   claim a.plus(b).equals(a.plus(same_b))
   claim if a.plus(b).overflows() { a.plus(same_b).overflows() }
-
-  multiply_both_sides(b.top * same_b.bottom, same_b.top * b.bottom, a.bottom * a.bottom)
-  overflows_alike(a.plus(b), a.plus(same_b))
 }
 
 proof fn times_equals(a: Rational, same_a: Rational, b: Rational, same_b: Rational) {
   require a.equals(same_a), b.equals(same_b)
   claim a.times(b).equals(same_a.times(same_b))
   claim if a.times(b).overflows() { same_a.times(same_b).overflows() }
-
-  multiply_both_sides(a.top * same_a.bottom, same_a.top * a.bottom, b.top * same_b.bottom)
-  multiply_both_sides(b.top * same_b.bottom, same_b.top * b.bottom, same_a.top * a.bottom)
-  overflows_alike(a.times(b), same_a.times(same_b))
 }
 
 proof fn over_equals(a: Rational, b: Rational, same_b: Rational) {
   require b.equals(same_b), b.top > 0, same_b.top > 0
   claim a.over(b).equals(a.over(same_b))
   claim if a.over(b).overflows() { a.over(same_b).overflows() }
-
-  multiply_both_sides(b.top * same_b.bottom, same_b.top * b.bottom, a.top * a.bottom)
-  overflows_alike(a.over(b), a.over(same_b))
 }
 
 // (start * second + end * first) / (first + second), with nothing in it that cancels.
@@ -86,7 +58,6 @@ proof fn only_the_mean_divides(
   spec mean = weighted_mean(start.value(), end.value(), first.value(), second.value())
   claim divides(point, start, end, first, second) == point.value().equals(mean)
 
-  unfold divides(point, start, end, first, second)
   mean_divides(point.value(), start.value(), end.value(), first.value(), second.value())
 }
 
@@ -115,12 +86,6 @@ proof fn figures_give_the_mean(start: Rational, end: Rational, first: Rational, 
   factor = start.bottom * first.bottom
   prove restored.top == mean.top * factor
   prove restored.bottom == mean.bottom * factor
-  factor_cancels(restored, mean, factor)
-}
-
-proof fn factor_cancels(a: Rational, b: Rational, factor: Int) {
-  require a.top == b.top * factor, a.bottom == b.bottom * factor
-  claim a.equals(b)
 }
 
 proof fn figures_divide(
@@ -152,8 +117,6 @@ proof fn dividing_is_between(
   require divides(point, start, end, first, second)
   claim is_between(point, start, end)
 
-  unfold divides(point, start, end, first, second)
-  unfold is_between(point, start, end)
   near = point.value().minus(start.value())
   far = end.value().minus(point.value())
   scaled_alike(near, far, first.value(), second.value())
@@ -163,11 +126,6 @@ proof fn dividing_is_between(
 proof fn scaled_alike(a: Rational, b: Rational, first: Rational, second: Rational) {
   require first.top > 0, second.top > 0, a.times(second).equals(b.times(first))
   claim (a.top > 0) == (b.top > 0) and (a.top < 0) == (b.top < 0)
-
-  scaling_keeps_order(a.top, 0, second.top)
-  scaling_keeps_order(b.top, 0, first.top)
-  scaling_keeps_order(a.times(second).top, 0, b.times(first).bottom)
-  scaling_keeps_order(b.times(first).top, 0, a.times(second).bottom)
 }
 
 pub proof fn only_one_point_divides(
