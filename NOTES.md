@@ -12,3 +12,15 @@
 5. No corner is restored before the corners that control it, and a cycle is reported.
 6. A fraction whose parts would overflow is reported, never rounded.
 7. The report shows the figures that were really used, so an examiner who works them by hand gets the same position.
+
+## Other rules
+- The first problem fails the whole survey, so there's never a partial plat. If there are several cycles, one is reported, with just the corners that are on it.
+- A corner that controls itself is a cycle, and so are two lost corners on one line that control each other. Tie each of those to the found corners, with the record distances added up.
+- Names are compared exactly as they're spelled, and each can be added once.
+- Lost corners are restored in the order that they were added, except that a corner's lost controls go before it.
+- Overflow is reported if any figure of the working doesn't fit in lowest terms: the record length, the ratio, the measured latitude or departure, the offset or the position. So near the limit, swapping a single proportion's two controls can change whether it overflows, though never the position.
+- No limit is put on how far the measured distance may differ from the record.
+- A double proportion's measured lengths are the latitude between its north and south controls, and the departure between its east and west ones.
+- The report rounds one figure: a single proportion's measured length, when that's irrational. It's given to the nearest hundredth of a link, is marked "about", and plays no part in placing the corner.
+- A length in text needs its unit: ch, chs, chain or chains, and lk, lks, link or links.
+- A fraction's denominator, and the divisor of `over`, have to be positive. Anything else is the caller's mistake, and panics.
