@@ -15,14 +15,13 @@ import ./problem
 import ./proportion
 import ./report { write_report }
 
-pub type Proportion = proportion.Proportion
-
 pub type Fraction = fraction.Fraction
 pub type Overflow = fraction.Overflow
 pub type Position = methods.Position
 pub type Control = methods.Control
 pub type Cross = methods.Cross
 pub type Method = methods.Method
+pub type Proportion = proportion.Proportion
 pub type Restoration = methods.Restoration
 pub type Problem = problem.Problem
 pub type Reason = problem.Reason
