@@ -3,7 +3,7 @@
 import ./fraction { Fraction, Overflow }
 import ./problem { Problem, Reason }
 import ./proportion {
-  Proportion, RecordDistance, divides, is_between, only_one_point_divides, proportion,
+  Proportion, RecordDistance, divides, is_between, only_one_point_divides, outgrows, proportion,
 }
 
 // Links north and east of any origin, on a plane.
@@ -35,6 +35,11 @@ pub fn Method.controls(self) -> List<Text> {
 
 pub fn restore_corner(corner: Str, method: Method, known: Map<Text, Position>) -> Restoration
     fails Problem {
+  claim succeeds == method.is_sound(known)
+  claim if fails problem {
+    problem.corner == corner and method.has_fault(problem.reason, known)
+  }
+
   claim if succeeds { result.corner == corner and result.method == method }
   claim if succeeds { obeys(result.position(), method, known) }
   claim if succeeds { is_within_controls(result.position(), method, known) }
@@ -134,6 +139,78 @@ pub spec fn is_within_controls(
       and s.northing.value().is_less_than(n.northing.value())
       and w.easting.value().is_less_than(e.easting.value())
   }
+}
+
+// A method's controls, written out again so that a slip in `controls` can't change the claims.
+pub spec fn Method.ties(self) -> [Control] {
+  match self {
+    :single(from, to) => [from, to]
+    :double(Cross { north, south, east, west }) => [north, south, east, west]
+  }
+}
+
+pub spec fn Method.has_control(self, name: Str) -> Bool {
+  any tie in @ties() { tie.corner == name }
+}
+
+// All that a corner needs in order to be restored.
+pub spec fn Method.is_sound(self, known: Map<Text, Position>) -> Bool {
+  (every tie in @ties() { known.has(tie.corner) and tie.record.is_positive() })
+    and (every i in 0..@ties().size {
+      every j in 0..i { @ties()[i].corner != @ties()[j].corner }
+    })
+    and (match self {
+      :single(from, to) => known.get(from.corner) != known.get(to.corner)
+      :double(cross) => cross.runs_north(known) and cross.runs_east(known)
+    })
+    and not @overflows(known)
+}
+
+// The reason is true of this method and these controls.
+pub spec fn Method.has_fault(self, reason: Reason, known: Map<Text, Position>) -> Bool {
+  are_known = every tie in @ties() { known.has(tie.corner) }
+  match reason {
+    :unknown_control(name) => @has_control(name) and not known.has(name)
+    :repeated_control(name) => any i in 0..@ties().size {
+      any j in 0..i { @ties()[i].corner == name and @ties()[j].corner == name }
+    }
+    :record_not_positive(name) => any tie in @ties() {
+      tie.corner == name and not tie.record.is_positive()
+    }
+    :controls_coincide =>
+      are_known and self is :single(from, to) and known.get(from.corner) == known.get(to.corner)
+    :north_is_not_north => are_known and self is :double(cross) and not cross.runs_north(known)
+    :east_is_not_east => are_known and self is :double(cross) and not cross.runs_east(known)
+    :overflow => @overflows(known)
+    else => false
+  }
+}
+
+pub spec fn Cross.runs_north(self, known: Map<Text, Position>) -> Bool {
+  known.get(@south.corner) is some(s)
+    and known.get(@north.corner) is some(n)
+    and s.northing.value().is_less_than(n.northing.value())
+}
+
+pub spec fn Cross.runs_east(self, known: Map<Text, Position>) -> Bool {
+  known.get(@west.corner) is some(w)
+    and known.get(@east.corner) is some(e)
+    and w.easting.value().is_less_than(e.easting.value())
+}
+
+// Some figure of the working, for either coordinate, doesn't fit in a Fraction.
+pub spec fn Method.overflows(self, known: Map<Text, Position>) -> Bool {
+  (south, north, west, east) = match self {
+    :single(from, to) => (from, to, from, to)
+    :double(cross) => (cross.south, cross.north, cross.west, cross.east)
+  }
+
+  known.get(south.corner) is some(s)
+    and known.get(north.corner) is some(n)
+    and known.get(west.corner) is some(w)
+    and known.get(east.corner) is some(e)
+    and (outgrows(s.northing, n.northing, south.record, north.record)
+      or outgrows(w.easting, e.easting, west.record, east.record))
 }
 
 // Each figure of the working is what an examiner would get from the controls and the record.

@@ -25,6 +25,23 @@ test "single proportion puts the corner on the line, in the record ratio" {
   expect restored.latitude.ratio == Fraction(1, 3) and restored.departure.ratio == Fraction(1, 3)
 }
 
+test "a record distance needn't be a whole number of links" {
+  from = Control { corner: "A", record: Fraction(7997, 2) }
+  to = Control { corner: "B", record: Fraction(8003, 2) }
+  line = Map<Text, Position>.of_pairs([("A", at(0, 0)), ("B", at(16_000, 80))])
+  expect restore_corner("X", :single(from, to), line).position()
+    == Position { northing: Fraction(7997), easting: Fraction(7997, 200) }
+}
+
+test "a single proportion's controls may be on one cardinal line, wherever that is" {
+  line = each(0, 8000, -35)
+  method = Method.single(tie("A", 1), tie("B", 3))
+  due_north = Map<Text, Position>.of_pairs([("A", at(0, line)), ("B", at(8000, line))])
+  due_east = Map<Text, Position>.of_pairs([("A", at(line, 0)), ("B", at(line, 8000))])
+  expect restore_corner("X", method, due_north).position() == at(2000, line)
+  expect restore_corner("X", method, due_east).position() == at(line, 2000)
+}
+
 test "double proportion takes latitude from north and south, and departure from east and west" {
   restored = restore_corner("X", :double(cross()), known())
   expect restored.position()
@@ -62,10 +79,29 @@ test "controls have to be known, and different" {
   expect refusal(:single(tie("A", 1), tie("B", 1)), twins) == :controls_coincide
 }
 
+test "a corner can't be any two of a double proportion's controls" {
+  (kept, replaced) = (each(0..4), each(0..4))
+  if kept == replaced { return }
+  var names = ["N", "S", "E", "W"]
+  names[replaced] = names[kept]
+  [north, south, east, west] = names.map(name => tie(name, 4000)) else panic("there are four")
+  expect refusal(:double(Cross { north, south, east, west })) == :repeated_control(names[kept])
+}
+
 test "a double proportion's controls have to lie the way that they're labeled" {
   Cross { north, south, east, west } = cross()
   expect refusal(:double(Cross { north: south, south: north, east, west })) == :north_is_not_north
   expect refusal(:double(Cross { north, south, east: west, west: east })) == :east_is_not_east
+}
+
+test "a double proportion's opposite controls can't be level with each other" {
+  var level = known()
+  level["E"] = at(55, -8020)
+  expect refusal(:double(cross()), level) == :east_is_not_east
+
+  level = known()
+  level["N"] = at(-4010, 70)
+  expect refusal(:double(cross()), level) == :north_is_not_north
 }
 
 test "a problem names the corner and the control" {

@@ -32,7 +32,7 @@ pub fn proportion(
     result.start == start and result.end == end and result.is_exact(first, second)
   }
 
-  claim if fails { exact.overflow() }
+  claim fails == outgrows(start, end, first, second)
   claim if succeeds { divides(result.restored, start, end, first, second) }
   claim if succeeds { is_between(result.restored, start, end) }
 
@@ -113,10 +113,15 @@ pub spec fn Proportion.is_exact(self, first: Fraction, second: Fraction) -> Bool
     and @restored.value().equals(exact.restored)
 }
 
-pub spec fn Figures.overflow(self) -> Bool {
-  @record.overflows()
-    or @ratio.overflows()
-    or @measured.overflows()
-    or @offset.overflows()
-    or @restored.overflows()
+// Some figure of the working has a value that no Fraction has.
+pub spec fn outgrows(start: Fraction, end: Fraction, first: Fraction, second: Fraction) -> Bool {
+  opaque
+
+  if first.value().top <= 0 or second.value().top <= 0 { return false }
+  exact = exact_figures(start.value(), end.value(), first.value(), second.value())
+  exact.record.overflows()
+    or exact.ratio.overflows()
+    or exact.measured.overflows()
+    or exact.offset.overflows()
+    or exact.restored.overflows()
 }
