@@ -9,7 +9,7 @@ must only panic explicitly
 import graph
 import ./fraction
 import ./method as methods {
-  extends, is_within_controls, obeys, only_one_position_obeys, restore_corner,
+  extends, is_within_controls, obeys, only_one_position_obeys, restore_corner, stays_sound,
 }
 import ./problem
 import ./proportion
@@ -102,6 +102,8 @@ pub fn Survey.order_of_work(self) -> List<Text> fails Problem {
 // Restores the lost corners in an order of your own, which has to have each of them once, after
 // any of its controls that are lost.
 pub fn Survey.restore_in_order(self, order: [Text]) -> Plat fails Problem {
+  claim if succeeds { @is_sound() and @is_valid_order(order) }
+  claim if fails problem { @has_fault(problem) or @is_misordered(order, problem) }
   claim if succeeds { @is_solved_by(result.positions) }
   claim if succeeds { @has_no_solution_but(result.positions) }
   claim if succeeds { @keeps_corners_within_controls(result.positions) }
@@ -124,15 +126,29 @@ pub fn Survey.restore_in_order(self, order: [Text]) -> Plat fails Problem {
     invariant every restored in restorations { @lost.get(restored.corner) == restored.method }
     invariant every name, _ in positions { @found.has(name) or order[..at].has(name) }
     invariant follows(restorations, order[..at])
+    invariant every i in 0..at { positions.has(order[i]) and @is_in_turn(order, i) }
+    invariant every name, _ in positions {
+      if @lost.get(name) is some(how) { how.is_sound(positions) }
+    }
 
-    restored = restore_corner(corner, @method_if_ready(corner, positions), positions)
+    method = @method_if_ready(corner, positions)
+    prove @is_in_turn(order, at)
+    prove @has_placed_controls(method, positions)
+    restored = restore_corner(corner, method, positions)
     prove every other: Map<Text, Position> {
       if @is_solved_by(other) { other.get(corner) == restored.position() }
     } by {
       only_one_position_obeys(restored.position(), other[corner], restored.method, positions, other)
     }
 
+    spec before = positions
     positions[corner] = restored.position()
+    prove every _, how in @lost {
+      if how.is_sound(before) { how.is_sound(positions) }
+    } by {
+      stays_sound(how, before, positions)
+    }
+
     restorations.push(restored)
   }
 
@@ -146,6 +162,21 @@ pub fn Survey.restore_in_order(self, order: [Text]) -> Plat fails Problem {
 // Returns a lost corner's method, if its turn has come.
 fn Survey.method_if_ready(self, corner: Str, placed: Map<Text, Position>) -> Method fails Problem {
   claim if succeeds { @lost.get(corner) == result and not placed.has(corner) }
+  claim if succeeds {
+    every tie in result.ties() { placed.has(tie.corner) or not @lost.has(tie.corner) }
+  }
+
+  claim if fails problem {
+    problem.corner == corner and match problem.reason {
+      :not_lost => not @lost.has(corner)
+      :ordered_twice => @lost.has(corner) and placed.has(corner)
+      :before_its_control(control) => @lost.get(corner) is some(method)
+        and method.has_control(control)
+        and @lost.has(control)
+        and not placed.has(control)
+      else => false
+    }
+  }
 
   method = @lost.get(corner) else fail Problem { corner, reason: :not_lost }
   if placed.has(corner) { fail Problem { corner, reason: :ordered_twice } }
@@ -172,6 +203,68 @@ pub spec fn Survey.is_solved_by(self, positions: Map<Text, Position>) -> Bool {
       positions.get(corner) is some(position) and obeys(position, method, positions)
     })
     and every corner, _ in positions { @found.has(corner) or @lost.has(corner) }
+}
+
+// There are positions for the lost corners that obey their methods, and leave nothing wrong with
+// any of them.
+pub spec fn Survey.is_sound(self) -> Bool {
+  any positions: Map<Text, Position> { @is_soundly_solved_by(positions) }
+}
+
+pub spec fn Survey.is_soundly_solved_by(self, positions: Map<Text, Position>) -> Bool {
+  @is_solved_by(positions) and every _, method in @lost { method.is_sound(positions) }
+}
+
+// The problem is true of its corner, once that corner's controls are in their places.
+pub spec fn Survey.has_fault(self, problem: Problem) -> Bool {
+  @lost.get(problem.corner) is some(method) and any placed: Map<Text, Position> {
+    @has_placed_controls(method, placed) and method.has_fault(problem.reason, placed)
+  }
+}
+
+// The survey is solved as far as `placed` goes, in the only way that it can be, and that's far
+// enough to reach each of the method's controls that the survey has.
+pub spec fn Survey.has_placed_controls(self, method: Method, placed: Map<Text, Position>) -> Bool {
+  opaque
+
+  extends(placed, @found)
+    and (every corner, position in placed {
+      @found.has(corner) or (@lost.get(corner) is some(how) and obeys(position, how, placed))
+    })
+    and @has_no_solution_but(placed)
+    and every tie in method.ties() {
+      placed.has(tie.corner) == (@found.has(tie.corner) or @lost.has(tie.corner))
+    }
+}
+
+// The problem is true of this order of work.
+pub spec fn Survey.is_misordered(self, order: [Text], problem: Problem) -> Bool {
+  corner = problem.corner
+  match problem.reason {
+    :not_lost => order.has(corner) and not @lost.has(corner)
+    :left_out => @lost.has(corner) and not order.has(corner)
+    :ordered_twice => any at in 0..order.size { order[at] == corner and order[..at].has(corner) }
+    :before_its_control(control) => @lost.get(corner) is some(method)
+      and method.has_control(control)
+      and @lost.has(control)
+      and any at in 0..order.size { order[at] == corner and not order[..at].has(control) }
+    else => false
+  }
+}
+
+// The order has each lost corner once, after any of its controls that are lost, and nothing else.
+pub spec fn Survey.is_valid_order(self, order: [Text]) -> Bool {
+  (every corner, _ in @lost { order.has(corner) })
+    and every at in 0..order.size { @is_in_turn(order, at) }
+}
+
+pub spec fn Survey.is_in_turn(self, order: [Text], at: Int) -> Bool {
+  0 <= at < order.size
+    and @lost.get(order[at]) is some(method)
+    and not order[..at].has(order[at])
+    and every tie in method.ties() {
+      if @lost.has(tie.corner) { order[..at].has(tie.corner) }
+    }
 }
 
 // Any solution, however it was reached, has these corners in these positions.

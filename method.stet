@@ -27,6 +27,8 @@ pub fn Restoration.position(self) -> Position {
 
 // The names of the controlling corners.
 pub fn Method.controls(self) -> List<Text> {
+  claim result.size == @ties().size and every at, tie in @ties() { result[at] == tie.corner }
+
   match self {
     :single(from, to) => [from.corner, to.corner]
     :double(cross) => [cross.north.corner, cross.south.corner, cross.east.corner, cross.west.corner]
@@ -155,6 +157,8 @@ pub spec fn Method.has_control(self, name: Str) -> Bool {
 
 // All that a corner needs in order to be restored.
 pub spec fn Method.is_sound(self, known: Map<Text, Position>) -> Bool {
+  opaque
+
   (every tie in @ties() { known.has(tie.corner) and tie.record.is_positive() })
     and (every i in 0..@ties().size {
       every j in 0..i { @ties()[i].corner != @ties()[j].corner }
@@ -168,6 +172,8 @@ pub spec fn Method.is_sound(self, known: Map<Text, Position>) -> Bool {
 
 // The reason is true of this method and these controls.
 pub spec fn Method.has_fault(self, reason: Reason, known: Map<Text, Position>) -> Bool {
+  opaque
+
   are_known = every tie in @ties() { known.has(tie.corner) }
   match reason {
     :unknown_control(name) => @has_control(name) and not known.has(name)
@@ -262,4 +268,10 @@ pub proof fn only_one_position_obeys(
     only_one_point_divides(a.northing, b.northing, s, n, south.record, north.record)
     only_one_point_divides(a.easting, b.easting, w, e, west.record, east.record)
   }
+}
+
+// Placing more corners doesn't make a sound method unsound.
+pub proof fn stays_sound(method: Method, known: Map<Text, Position>, later: Map<Text, Position>) {
+  require method.is_sound(known), extends(later, known)
+  claim method.is_sound(later)
 }
