@@ -6,10 +6,13 @@ pub module
 must be proved
 must only panic explicitly
 
+part proofs/corners
+
 import graph
 import ./fraction
 import ./method as methods {
-  extends, is_within_controls, obeys, only_one_position_obeys, restore_corner, stays_sound,
+  extends, is_within_controls, obeys, only_one_position_obeys, restore_corner, stays_faulty,
+  stays_sound,
 }
 import ./problem
 import ./proportion
@@ -73,6 +76,16 @@ pub fn Survey.has(self, corner: Str) -> Bool { @found.has(corner) or @lost.has(c
 
 // Restores every lost corner, or fails with the first problem that it meets.
 pub fn Survey.restore(self) -> Plat fails Problem {
+  // The order comes from a library that claims nothing of it, so tests have to show that it's
+  // valid.
+  claim if @order_of_work() returns order and @is_valid_order(order) {
+    succeeds == @is_sound() and if fails problem { @has_fault(problem) }
+  }
+
+  claim if succeeds {
+    @is_sound() and @is_valid_order(result.restorations.map(each => each.corner))
+  }
+
   claim if succeeds { @is_solved_by(result.positions) }
   claim if succeeds { @has_no_solution_but(result.positions) }
   claim if succeeds { @keeps_corners_within_controls(result.positions) }
@@ -102,13 +115,25 @@ pub fn Survey.order_of_work(self) -> List<Text> fails Problem {
 // Restores the lost corners in an order of your own, which has to have each of them once, after
 // any of its controls that are lost.
 pub fn Survey.restore_in_order(self, order: [Text]) -> Plat fails Problem {
-  claim if succeeds { @is_sound() and @is_valid_order(order) }
   claim if fails problem { @has_fault(problem) or @is_misordered(order, problem) }
+  claim succeeds == (@is_sound() and @is_valid_order(order))
   claim if succeeds { @is_solved_by(result.positions) }
   claim if succeeds { @has_no_solution_but(result.positions) }
   claim if succeeds { @keeps_corners_within_controls(result.positions) }
   claim if succeeds { @is_worked_in(result.restorations) }
   claim if succeeds { follows(result.restorations, order) }
+
+  prove every fault: Problem {
+    if @has_fault(fault) { not @is_sound() }
+  } by {
+    fault_is_unsound(self, fault)
+  }
+
+  prove every fault: Problem {
+    if @is_misordered(order, fault) { not @is_valid_order(order) }
+  } by {
+    misordered_is_invalid(self, order, fault)
+  }
 
   var positions = copy @found, restorations = List<Restoration>()
   for at, corner in order {

@@ -275,3 +275,15 @@ pub proof fn stays_sound(method: Method, known: Map<Text, Position>, later: Map<
   require method.is_sound(known), extends(later, known)
   claim method.is_sound(later)
 }
+
+// Placing more corners doesn't mend a fault, unless one of them is a control that was missing.
+pub proof fn stays_faulty(
+  method: Method,
+  reason: Reason,
+  known: Map<Text, Position>,
+  later: Map<Text, Position>,
+) {
+  require method.has_fault(reason, known), extends(later, known)
+  require every tie in method.ties() { known.has(tie.corner) == later.has(tie.corner) }
+  claim not method.is_sound(later)
+}

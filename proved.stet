@@ -27,6 +27,20 @@ pub proof fn order_makes_no_difference(a: Survey, b: Survey, a_order: [Text], b_
   }
 }
 
+// If one order of work succeeds then so does every valid one, in a survey that has the same
+// corners.
+pub proof fn every_valid_order_succeeds(a: Survey, b: Survey, a_order: [Text], b_order: [Text]) {
+  require a.found == b.found, a.lost == b.lost, b.is_valid_order(b_order)
+  claim if a.restore_in_order(a_order) succeeds { b.restore_in_order(b_order) succeeds }
+  claim if a.restore() succeeds { b.restore_in_order(b_order) succeeds }
+
+  prove every positions: Map<Text, Position> {
+    if a.is_soundly_solved_by(positions) { b.is_soundly_solved_by(positions) }
+  } by {
+    same_solutions(a, b, positions)
+  }
+}
+
 proof fn same_solutions(a: Survey, b: Survey, positions: Map<Text, Position>) {
   require a.found == b.found, a.lost == b.lost
   claim if a.is_solved_by(positions) { b.is_solved_by(positions) }
