@@ -63,6 +63,12 @@ test "an order has to have each lost corner once, after its controls" {
   expect survey.restore_in_order(["N"]) fails Problem { corner: "N", reason: :not_lost }
 }
 
+test "a control that's left out of the order isn't said to come later in it" {
+  expect section().restore_in_order(["quarter"]) fails problem
+    and "{problem}"
+      == "corner quarter: its control section doesn't come before it in the order of work"
+}
+
 test "the work is ordered so that controls come first" {
   survey = section()
   expect survey.order_of_work() == ["section", "quarter", "sixteenth"]

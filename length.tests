@@ -40,6 +40,11 @@ test "anything else is refused, and a unit is never guessed" {
   expect parse_length(text) fails NotALength(problem) and problem.text == text
 }
 
+test "a refusal quotes the text, and shows what a length looks like" {
+  expect parse_length("40 ft") fails NotALength(problem)
+    and "{problem}" == `"40 ft" isn't a length such as 40.12 ch or 40 ch 12 1/2 lk`
+}
+
 test "a length that needs more than 128 bits is reported" {
   expect parse_length("0.{"0".repeat(37)}1 lk") succeeds
   expect parse_length("0.{"0".repeat(38)}1 lk") fails Overflow {}

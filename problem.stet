@@ -20,6 +20,7 @@ pub type Reason =
   | not_lost
   | ordered_twice
   | left_out
+  // The control is lost, and comes later or not at all.
   | before_its_control(Text)
 
 Problem is Shown {
@@ -37,7 +38,8 @@ Problem is Shown {
       :not_lost => "it's in the order of work, but isn't a lost corner"
       :ordered_twice => "it's in the order of work twice"
       :left_out => "it's lost, but isn't in the order of work"
-      :before_its_control(control) => "it comes before its control {control} in the order of work"
+      :before_its_control(control) =>
+        "its control {control} doesn't come before it in the order of work"
     }
 
     "corner {@corner}: {detail}"

@@ -1,0 +1,37 @@
+// There's no `else` here, so a new reason doesn't compile until it has its words.
+fn words_for(reason: Reason) -> Str {
+  match reason {
+    :duplicate => "the survey already has a corner of that name"
+    :unknown_control(_) => "its control Q is neither found nor lost"
+    :repeated_control(_) => "it has Q as a control twice"
+    :record_not_positive(_) => "its record distance to Q isn't more than 0"
+    :controls_coincide => "its two controls are at the same position"
+    :north_is_not_north => "its north control isn't north of its south control"
+    :east_is_not_east => "its east control isn't east of its west control"
+    :overflow => "a fraction's numerator or denominator needs more than 128 bits"
+    :cycle(_) => "its controls form a cycle: X needs Q needs X"
+    :not_lost => "it's in the order of work, but isn't a lost corner"
+    :ordered_twice => "it's in the order of work twice"
+    :left_out => "it's lost, but isn't in the order of work"
+    :before_its_control(_) => "its control Q doesn't come before it in the order of work"
+  }
+}
+
+test "each refusal names the corner, and says what's wrong" {
+  reason = each(
+    Reason.duplicate,
+    :unknown_control("Q"),
+    :repeated_control("Q"),
+    :record_not_positive("Q"),
+    :controls_coincide,
+    :north_is_not_north,
+    :east_is_not_east,
+    :overflow,
+    :cycle(["X", "Q"]),
+    :not_lost,
+    :ordered_twice,
+    :left_out,
+    :before_its_control("Q"),
+  )
+  expect "{Problem { corner: "X", reason }}" == "corner X: {words_for(reason)}"
+}
