@@ -1,9 +1,10 @@
 // Compares the package with a plain model, which uses fractions of any size and none of the
-// package's code. The proofs say that an answer is right, and this that one is given.
+// package's code or claims.
 
 import big { Integer }
 import corners { Control, Cross, Fraction, Method, Position, Problem, Survey }
 import random
+import ../helpers { tie }
 
 data Exact { top: Integer, bottom: Integer }
 
@@ -16,9 +17,12 @@ fn divided(number: Integer, divisor: Integer) -> Integer {
   (number.div_rem_truncated(divisor) else panic("a bottom is never 0")).quotient
 }
 
-fn whole(n: Int) -> Exact {
-  Exact { top: Integer.from_int(n), bottom: Integer.from_int(1) }
-}
+// A length that's given to the package, which is `parts / per_link` links.
+data Given { parts: Int, per_link: Int = 1 }
+
+fn Given.for_model(self) -> Exact { exact(Integer.from_int(@parts), Integer.from_int(@per_link)) }
+
+fn Given.for_package(self) -> Fraction { Fraction(@parts, @per_link) }
 
 // (a * of_a + b * of_b) / total
 fn mix(a: Exact, of_a: Int, b: Exact, of_b: Int, total: Int) -> Exact {
@@ -39,19 +43,20 @@ fn written(n: Exact) -> Text {
 data Point { northing: Exact, easting: Exact }
 
 // A corner's name is its index in `points`.
-data Tie { corner: Int, links: Int }
+data Tie { corner: Int, record: Given }
 
 data Model { points: List<Point>, methods: List<Method> = [], overflows: Bool = false }
 
 fn Model.split(edit self, start: Exact, end: Exact, from: Tie, to: Tie) -> Exact {
-  point = mix(start, to.links, end, from.links, from.links + to.links)
+  (near, far) = (from.record.parts * to.record.per_link, to.record.parts * from.record.per_link)
+  point = mix(start, far, end, near, near + far)
   figures = [point, mix(end, 1, start, -1, 1), mix(point, 1, start, -1, 1)]
   if not figures.all(fits) { @overflows = true }
   point
 }
 
-fn control(tie: Tie) -> Control {
-  Control { corner: "{tie.corner}", record: Fraction(tie.links) }
+fn control(to: Tie) -> Control {
+  Control { corner: "{to.corner}", record: to.record.for_package() }
 }
 
 // These two add a lost corner, unless its controls don't span a line.
@@ -86,16 +91,34 @@ fn Model.add_double(edit self, take ties: List<Tie>) {
 
 const found_count = 4
 
+// On a grid, corners are often due north or east of each other, and sometimes in the same place.
+type Layout = scattered | on_a_grid
+type Precision = whole_links | parts_of_links
+
+fn random_length(edit rng: random.Rng, precision: Precision, low: Int, high: Int) -> Given {
+  per_link = if precision is :whole_links { 1 } else { [1, 2, 3, 4, 10, 100][rng.below(6)] }
+  Given { parts: low * per_link + rng.below((high - low) * per_link), per_link }
+}
+
+fn random_coordinates(edit rng: random.Rng, layout: Layout, precision: Precision) -> List<Given> {
+  lines = List.filled_by(found_count, _ => random_length(edit rng, precision, -8000, 8000))
+  match layout {
+    :scattered => lines
+    :on_a_grid => lines.map(_ => lines[rng.below(2)])
+  }
+}
+
 // Each lost corner is controlled by some of the six before it, so denominators soon grow.
-fn random_model(edit rng: random.Rng, found: [(Int, Int)]) -> Model {
+fn random_model(edit rng: random.Rng, found: [(Given, Given)], precision: Precision) -> Model {
   var model = Model {
-    points: found.map(((n, e)) => Point { northing: whole(n), easting: whole(e) }),
+    points: found.map(((n, e)) => Point { northing: n.for_model(), easting: e.for_model() }),
   }
 
   for _ in 0..rng.below(20) {
     var recent = List.filled_by(min(model.points.size, 6), back => model.points.size - 1 - back)
     rng.shuffle(edit recent)
-    ties = recent[..4].map(corner => Tie { corner, links: 1 + rng.below(8000) })
+    ties =
+      recent[..4].map(corner => Tie { corner, record: random_length(edit rng, precision, 1, 8001) })
     if rng.below(2) == 0 { model.add_single(ties[0], ties[1]) } else { model.add_double(ties) }
   }
 
@@ -103,17 +126,20 @@ fn random_model(edit rng: random.Rng, found: [(Int, Int)]) -> Model {
 }
 
 test "random surveys get the model's positions, or overflow just when the model says so" {
+  (layout, precision) = (each(Layout.all), each(Precision.all))
   var restored = 0, overflowed = 0
   for seed in 0..200 {
     var rng = random.new(u64(seed))
-    found = List.filled_by(found_count, _ => (rng.below(16_000) - 8000, rng.below(16_000) - 8000))
-    model = random_model(edit rng, found)
+    northings = random_coordinates(edit rng, layout, precision)
+    eastings = random_coordinates(edit rng, layout, precision)
+    found = List.filled_by(found_count, at => (northings[at], eastings[at]))
+    model = random_model(edit rng, found, precision)
 
     var survey = Survey(), shuffled = List.filled_by(model.methods.size, at => at)
     rng.shuffle(edit shuffled)
     for at in shuffled { survey.add_lost("{found_count + at}", model.methods[at]) }
     for at, (n, e) in found {
-      survey.add_found("{at}", Position { northing: Fraction(n), easting: Fraction(e) })
+      survey.add_found("{at}", Position { northing: n.for_package(), easting: e.for_package() })
     }
 
     as_built = List.filled_by(model.methods.size, at => "{found_count + at}")
@@ -143,10 +169,7 @@ type Pick = Int where 0 <= it <= 9
 test "a cycle is reported exactly when there is one" (picks: [(Pick, Pick); 5]) {
   var survey = Survey()
   for corner, (a, b) in picks {
-    survey.add_lost(
-      "{corner}",
-      :single(control(Tie { corner: a, links: 1 }), control(Tie { corner: b, links: 1 })),
-    )
+    survey.add_lost("{corner}", :single(tie("{a}", 1), tie("{b}", 1)))
   }
 
   var is_placed = List.filled_by(10, corner => corner >= 5)
