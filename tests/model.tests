@@ -92,8 +92,8 @@ fn Model.add_double(edit self, take ties: List<Tie>) {
 const found_count = 4
 
 // On a grid, corners are often due north or east of each other, and sometimes in the same place.
-type Layout = scattered | on_a_grid
-type Precision = whole_links | parts_of_links
+pub type Layout = scattered | on_a_grid
+pub type Precision = whole_links | parts_of_links
 
 fn random_length(edit rng: random.Rng, precision: Precision, low: Int, high: Int) -> Given {
   per_link = if precision is :whole_links { 1 } else { [1, 2, 3, 4, 10, 100][rng.below(6)] }
@@ -125,23 +125,34 @@ fn random_model(edit rng: random.Rng, found: [(Given, Given)], precision: Precis
   model
 }
 
+fn survey_and_model(seed: u64, layout: Layout, precision: Precision) -> (Survey, Model) {
+  var rng = random.new(seed)
+  northings = random_coordinates(edit rng, layout, precision)
+  eastings = random_coordinates(edit rng, layout, precision)
+  found = List.filled_by(found_count, at => (northings[at], eastings[at]))
+  model = random_model(edit rng, found, precision)
+
+  var survey = Survey(), shuffled = List.filled_by(model.methods.size, at => at)
+  rng.shuffle(edit shuffled)
+  for at in shuffled { survey.add_lost("{found_count + at}", model.methods[at]) }
+  for at, (n, e) in found {
+    survey.add_found("{at}", Position { northing: n.for_package(), easting: e.for_package() })
+  }
+
+  (survey, model)
+}
+
+// Returns a survey for other tests to use, unless the model says that it overflows.
+pub fn sound_survey(seed: u64, layout: Layout, precision: Precision) -> Survey? {
+  (survey, model) = survey_and_model(seed, layout, precision)
+  if model.overflows { none } else { survey }
+}
+
 test "random surveys get the model's positions, or overflow just when the model says so" {
   (layout, precision) = (each(Layout.all), each(Precision.all))
   var restored = 0, overflowed = 0
   for seed in 0..200 {
-    var rng = random.new(u64(seed))
-    northings = random_coordinates(edit rng, layout, precision)
-    eastings = random_coordinates(edit rng, layout, precision)
-    found = List.filled_by(found_count, at => (northings[at], eastings[at]))
-    model = random_model(edit rng, found, precision)
-
-    var survey = Survey(), shuffled = List.filled_by(model.methods.size, at => at)
-    rng.shuffle(edit shuffled)
-    for at in shuffled { survey.add_lost("{found_count + at}", model.methods[at]) }
-    for at, (n, e) in found {
-      survey.add_found("{at}", Position { northing: n.for_package(), easting: e.for_package() })
-    }
-
+    (survey, model) = survey_and_model(u64(seed), layout, precision)
     as_built = List.filled_by(model.methods.size, at => "{found_count + at}")
     if model.overflows {
       expect survey.restore() fails Problem { reason: :overflow, .. }

@@ -1,0 +1,208 @@
+// Reads a whole report as an examiner would. The table of controls is compared with the survey,
+// and every figure of the working has to follow from that table.
+
+import big { Nat }
+import corners { Control, Cross, Fraction, Position, Survey }
+import corners/length { parse_length }
+import ../helpers { at, tie }
+import ./model { Layout, Precision, sound_survey }
+
+// The lines that are left to check, each split into its columns.
+type Page { lines: Deque<List<Text>> }
+
+fn Page.new(report: Str) -> Page {
+  var lines = Deque<List<Text>>()
+  for line in report.lines()[2..] {
+    cells: List<Text> =
+      line.split_text("  ").filter(cell => not cell.is_blank()).map(cell => "{cell.trim()}")
+    if not cells.is_empty() { lines.push_back(cells) }
+  }
+
+  Page { lines }
+}
+
+fn Page.next(edit self) -> List<Text> { @lines.pop_front() else panic("the report ends too soon") }
+
+fn figure(text: Str) -> Fraction { parse_length("{text} lk") }
+
+// A sign or a fraction has to be in parentheses, or the sum could be read another way.
+fn operand(text: Str) -> Fraction {
+  if text.strip_prefix("(")?.strip_suffix(")") is some(inside) { return figure(inside) }
+  expect text.bytes.all(byte => byte.is_digit())
+  figure(text)
+}
+
+// Checks a row of the table of controls, and returns the position that it gives.
+fn Page.control(
+  edit self,
+  role: Str,
+  control: Control,
+  survey: Survey,
+  placed: Map<Text, Position>,
+) -> Position {
+  [label, corner, status, northing, easting, record] = @next() else panic("a row has six columns")
+  expect label == role and corner == control.corner and parse_length(record) == control.record
+  expect status == if survey.found.has(corner) { "found" } else { "restored" }
+
+  position = Position { northing: figure(northing), easting: figure(easting) }
+  expect placed.get(corner) == position
+  position
+}
+
+// Checks that the next line is this sum with its right answer, and returns that.
+fn Page.sum(edit self, label: Str, a: Fraction, sign: Str, b: Fraction) -> Fraction {
+  by_hand = match sign {
+    "+" => a.plus(b)
+    "-" => a.minus(b)
+    "×" => a.times(b)
+    else => a.over(b)
+  }
+
+  [heading, working] = @next() else panic("a sum has a label and its working")
+  (sum, some(answer)) = working.cut_text(" = ") else panic("{working} has no answer")
+  (left, some(right)) = sum.cut_text(" {sign} ") else panic("{sum} has no {sign}")
+  (in_links, in_chains) = answer.cut_text(" (")
+  expect heading == label and operand(left) == a and operand(right) == b
+  expect figure(in_links) == by_hand
+  if in_chains is some(length) { expect parse_length(length.trim_suffix(")")) == by_hand }
+  by_hand
+}
+
+// A square may need more than 128 bits, so it's kept as a numerator and a denominator of any size.
+fn squared(length: Fraction) -> (Nat, Nat) {
+  [top, bottom] = [length.numerator, length.denominator].map(part => {
+    (Nat.parse_decimal("{part}") else panic("a U128 is written in digits")).pow(2)
+  }) else panic("there are two")
+
+  (top, bottom)
+}
+
+// Compares a length with the line that has this latitude and departure, by their squares.
+fn compare_with_line(length: Fraction, latitude: Fraction, departure: Fraction) -> Int {
+  ((a, a_bottom), (b, b_bottom)) = (squared(latitude), squared(departure))
+  (c, c_bottom) = squared(length)
+  c.mul(a_bottom).mul(b_bottom).compare(a.mul(b_bottom).add(b.mul(a_bottom)).mul(c_bottom))
+}
+
+// A length is exact, or else says "about" and is the nearest hundredth of a link.
+fn check_length(answer: Str, latitude: Fraction, departure: Fraction) {
+  length = parse_length(answer.trim_prefix("about "))
+  if not answer.starts_with("about ") {
+    expect length.is_positive() and compare_with_line(length, latitude, departure) == 0
+    return
+  }
+
+  (low, high) = (length.minus(Fraction(1, 200)), length.plus(Fraction(1, 200)))
+  expect length.times(Fraction(100)).denominator == Fraction(1).denominator
+  expect low.is_negative or compare_with_line(low, latitude, departure) < 0
+  expect compare_with_line(high, latitude, departure) > 0
+  expect compare_with_line(length, latitude, departure) != 0
+}
+
+fn Page.diagonal(edit self, latitude: Fraction, departure: Fraction) {
+  [heading, working] = @next() else panic("a length has a label and its working")
+  (squares, some(answer)) = working.cut_text("²) = ") else panic("{working} has no answer")
+  (a, some(b)) = squares.trim_prefix("√(").cut_text("² + ") else panic("{squares} isn't a sum")
+  expect heading == "Measured length" and operand(a) == latitude and operand(b) == departure
+  check_length(answer, latitude, departure)
+}
+
+fn Page.single(
+  edit self,
+  start: Position,
+  end: Position,
+  near: Fraction,
+  far: Fraction,
+) -> Position {
+  record = @sum("Record length", near, "+", far)
+  ratio = @sum("Ratio", near, "÷", record)
+  latitude = @sum("Measured latitude", end.northing, "-", start.northing)
+  departure = @sum("Measured departure", end.easting, "-", start.easting)
+  @diagonal(latitude, departure)
+  north = @sum("Latitude to corner", latitude, "×", ratio)
+  east = @sum("Departure to corner", departure, "×", ratio)
+  northing = @sum("Restored northing", start.northing, "+", north)
+  Position { northing, easting: @sum("Restored easting", start.easting, "+", east) }
+}
+
+fn Page.northing(edit self, south: Fraction, north: Fraction, cross: Cross) -> Fraction {
+  record = @sum("Record length, south to north", cross.south.record, "+", cross.north.record)
+  ratio = @sum("Ratio, from south", cross.south.record, "÷", record)
+  latitude = @sum("Measured latitude", north, "-", south)
+  @sum("Restored northing", south, "+", @sum("Latitude to corner", latitude, "×", ratio))
+}
+
+fn Page.easting(edit self, west: Fraction, east: Fraction, cross: Cross) -> Fraction {
+  record = @sum("Record length, west to east", cross.west.record, "+", cross.east.record)
+  ratio = @sum("Ratio, from west", cross.west.record, "÷", record)
+  departure = @sum("Measured departure", east, "-", west)
+  @sum("Restored easting", west, "+", @sum("Departure to corner", departure, "×", ratio))
+}
+
+// Works the survey from its found corners and the report alone, and returns every position.
+fn examine(survey: Survey, report: Str) -> Map<Text, Position> {
+  var page = Page(report), placed = copy survey.found
+  for step, corner in survey.order_of_work() {
+    method = survey.lost[corner]
+    kind = if method is :single(_, _) { "single" } else { "double" }
+    expect page.next() == ["{step + 1}. {corner}, by {kind} proportion"]
+    expect page.next() == ["Control", "Corner", "Status", "Northing", "Easting", "Record distance"]
+
+    position = match method {
+      :single(from, to) => {
+        start = page.control("From", from, survey, placed)
+        end = page.control("To", to, survey, placed)
+        page.single(start, end, from.record, to.record)
+      }
+      :double(cross) => {
+        south = page.control("South", cross.south, survey, placed).northing
+        north = page.control("North", cross.north, survey, placed).northing
+        west = page.control("West", cross.west, survey, placed).easting
+        east = page.control("East", cross.east, survey, placed).easting
+        northing = page.northing(south, north, cross)
+        Position { northing, easting: page.easting(west, east, cross) }
+      }
+    }
+
+    placed[corner] = position
+  }
+
+  expect page.lines.is_empty()
+  placed
+}
+
+test "an examiner who works a random survey from its report gets the plat's positions" {
+  (layout, precision) = (each(Layout.all), each(Precision.all))
+  var restored_controls = Set<Text>()
+  for seed in 0..100 {
+    survey = sound_survey(u64(seed), layout, precision) else continue
+    plat = survey.restore()
+    report = plat.report()
+    expect examine(survey, report) == plat.positions
+
+    for line in report.lines() {
+      if line.contains("  restored  ") { restored_controls.add(line.trim().cut(' ').0) }
+    }
+  }
+
+  expect restored_controls.keys().sorted() == ["East", "From", "North", "South", "To", "West"]
+}
+
+test "a line of any direction and size has its measured length" (
+  north: i32,
+  east: i32,
+  north_per_link: u8,
+  east_per_link: u8,
+) {
+  if north == 0 and east == 0 { return }
+  var survey = Survey()
+  survey.add_found("A", at(0, 0))
+  survey.add_found("B", Position {
+    northing: Fraction(north, Int(north_per_link) + 1),
+    easting: Fraction(east, Int(east_per_link) + 1),
+  })
+
+  survey.add_lost("X", :single(tie("A", 1), tie("B", 2)))
+  plat = survey.restore()
+  expect examine(survey, plat.report()) == plat.positions
+}
