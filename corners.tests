@@ -43,6 +43,13 @@ test "a name is used once, and a second use changes nothing" {
   expect survey == section()
 }
 
+test "names are compared exactly as they're spelled" {
+  var survey = section()
+  survey.add_found("n", at(0, 0))
+  survey.add_lost("N ", :single(tie("n", 1), tie("N", 1)))
+  expect survey.restore().positions["N "] == at(4015, 35)
+}
+
 test "an order has to have each lost corner once, after its controls" {
   survey = section()
   expect survey.restore_in_order(["quarter", "section", "sixteenth"]) fails Problem {
