@@ -14,6 +14,33 @@ test "lengths are read exactly" {
   expect parse_length("0.5{"0".repeat(6000)} lk") == Fraction(1, 2)
 }
 
+test "each spelling of a unit is read" {
+  (chain, link) = (each("ch", "chs", "chain", "chains"), each("lk", "lks", "link", "links"))
+  expect parse_length("2 {chain}") == Fraction(200) and parse_length("3 {link}") == Fraction(3)
+  expect parse_length("2 {chain} 3 {link}") == Fraction(203)
+}
+
+type Number = whole(u16) | thousandths(u16, u16) | ratio(u16, u8) | mixed(u16, u8, u8)
+
+fn Number.written_and_meant(self) -> (Text, Fraction) {
+  match self {
+    :whole(n) => ("{n}", Fraction(n))
+    :thousandths(n, places) =>
+      ("{n}.{(places % 1000).zero_pad(3)}", Fraction(Int(n) * 1000 + places % 1000, 1000))
+    :ratio(top, below) => ("{top}/{Int(below) + 1}", Fraction(top, Int(below) + 1))
+    :mixed(n, top, below) =>
+      ("{n} {top}/{Int(below) + 1}", Fraction(n).plus(Fraction(top, Int(below) + 1)))
+  }
+}
+
+test "chains and links add up, however each is written" (ch: Number, lk: Number) {
+  (ch_text, in_chains) = ch.written_and_meant()
+  (lk_text, in_links) = lk.written_and_meant()
+  total = in_chains.times(Fraction(100)).plus(in_links)
+  expect parse_length("{ch_text} ch {lk_text} lk") == total
+  expect parse_length(" -{ch_text} ch {lk_text} lk") == Fraction(0).minus(total)
+}
+
 test "anything else is refused, and a unit is never guessed" {
   text = each(
     "",

@@ -64,6 +64,11 @@ fn Page.sum(edit self, label: Str, a: Fraction, sign: Str, b: Fraction) -> Fract
   (in_links, in_chains) = answer.cut_text(" (")
   expect heading == label and operand(left) == a and operand(right) == b
   expect figure(in_links) == by_hand
+
+  // A record or measured length of a chain or more is given in chains too.
+  is_length = label.starts_with("Record") or label.starts_with("Measured")
+  is_short = Fraction(-100).is_less_than(by_hand) and by_hand.is_less_than(Fraction(100))
+  expect (in_chains is not none) == (is_length and not is_short)
   if in_chains is some(length) { expect parse_length(length.trim_suffix(")")) == by_hand }
   by_hand
 }
