@@ -47,7 +47,7 @@ pub type Plat {
 pub fn Survey.new() -> Survey { Survey { found: Map(), lost: Map() } }
 
 pub fn Survey.add_found(edit self, corner: Str, position: Position) fails Problem {
-  claim fails == (old self).has(corner)
+  claim fails == ((old @found).has(corner) or (old @lost).has(corner))
   claim if fails problem { problem.corner == corner and problem.reason is :duplicate }
   claim if succeeds { @found.get(corner) == position } else { identical(self, old self) }
   claim every other: Text {
@@ -61,7 +61,7 @@ pub fn Survey.add_found(edit self, corner: Str, position: Position) fails Proble
 }
 
 pub fn Survey.add_lost(edit self, corner: Str, take method: Method) fails Problem {
-  claim fails == (old self).has(corner)
+  claim fails == ((old @found).has(corner) or (old @lost).has(corner))
   claim if fails problem { problem.corner == corner and problem.reason is :duplicate }
   claim if succeeds { @lost.get(corner) == method } else { identical(self, old self) }
   claim every other: Text {
@@ -74,12 +74,7 @@ pub fn Survey.add_lost(edit self, corner: Str, take method: Method) fails Proble
   @lost[corner] = method
 }
 
-pub fn Survey.has(self, corner: Str) -> Bool {
-  // The claims on adding a corner call this, so they'd share a slip in it.
-  claim result == (@found.has(corner) or @lost.has(corner))
-
-  @found.has(corner) or @lost.has(corner)
-}
+pub fn Survey.has(self, corner: Str) -> Bool { @found.has(corner) or @lost.has(corner) }
 
 // Restores every lost corner, or fails with the first problem that it meets.
 pub fn Survey.restore(self) -> Plat fails Problem {
