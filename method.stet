@@ -1,5 +1,7 @@
 // Restores one corner, by single or double proportion, from controls whose positions are known.
 
+part proofs/method
+
 import ./fraction { Fraction, Overflow }
 import ./problem { Problem, Reason }
 import ./proportion {
@@ -241,49 +243,4 @@ pub spec fn Restoration.explains(self, known: Map<Text, Position>) -> Bool {
 // `later` has all that `known` has, in the same positions.
 pub spec fn extends(later: Map<Text, Position>, known: Map<Text, Position>) -> Bool {
   every corner, position in known { later.get(corner) == position }
-}
-
-// A method and its controls leave no choice of where the corner goes.
-pub proof fn only_one_position_obeys(
-  a: Position,
-  b: Position,
-  method: Method,
-  known: Map<Text, Position>,
-  later: Map<Text, Position>,
-) {
-  require obeys(a, method, known), obeys(b, method, later), extends(later, known)
-  claim a == b
-
-  if method is :single(from, to) {
-    (start, end) = (known[from.corner], known[to.corner])
-    only_one_point_divides(
-      a.northing, b.northing, start.northing, end.northing, from.record, to.record,
-    )
-    only_one_point_divides(a.easting, b.easting, start.easting, end.easting, from.record, to.record)
-  }
-
-  if method is :double(Cross { north, south, east, west }) {
-    (n, s) = (known[north.corner].northing, known[south.corner].northing)
-    (e, w) = (known[east.corner].easting, known[west.corner].easting)
-    only_one_point_divides(a.northing, b.northing, s, n, south.record, north.record)
-    only_one_point_divides(a.easting, b.easting, w, e, west.record, east.record)
-  }
-}
-
-// Placing more corners doesn't make a sound method unsound.
-pub proof fn stays_sound(method: Method, known: Map<Text, Position>, later: Map<Text, Position>) {
-  require method.is_sound(known), extends(later, known)
-  claim method.is_sound(later)
-}
-
-// Placing more corners doesn't mend a fault, unless one of them is a control that was missing.
-pub proof fn stays_faulty(
-  method: Method,
-  reason: Reason,
-  known: Map<Text, Position>,
-  later: Map<Text, Position>,
-) {
-  require method.has_fault(reason, known), extends(later, known)
-  require every tie in method.ties() { known.has(tie.corner) == later.has(tie.corner) }
-  claim not method.is_sound(later)
 }
