@@ -35,11 +35,6 @@ proof fn gcd_divides(a: Int, b: Int) {
   claim a / gcd(a, b) * gcd(a, b) == a and b / gcd(a, b) * gcd(a, b) == b
 }
 
-proof fn cancel(a: Int, b: Int, factor: Int) {
-  require factor > 0, a * factor == b * factor
-  claim a == b
-}
-
 // If multiples of two numbers add up to 1, they have no common factor.
 proof fn coprime(a: Int, b: Int, x: Int, y: Int) {
   require a >= 0, b > 0, x * a + y * b == 1
@@ -59,8 +54,9 @@ proof fn lowest_terms_are_least(top: Int, bottom: Int, other_top: Int, other_bot
   y = bezout(top, bottom).of_b
   multiply_both_sides(x * top + y * bottom, 1, other_bottom)
 
-  // The other parts are a whole multiple of these.
   scale = x * other_top + y * other_bottom
+
+  // The other parts are a whole multiple of these.
   prove other_bottom == scale * bottom and other_top == scale * top
 }
 
@@ -75,7 +71,6 @@ proof fn reduces(a: Int, b: Int, top: Int, bottom: Int) {
     }
   }
 
-  divisor = gcd(a, b)
   x = bezout(a, b).of_a
   y = bezout(a, b).of_b
   coprime(top, bottom, x, y)
@@ -85,8 +80,6 @@ proof fn reduces(a: Int, b: Int, top: Int, bottom: Int) {
       top <= other.numerator.value() and bottom <= other.denominator.value()
     }
   } by {
-    cancel(other.numerator.value() * bottom, top * other.denominator.value(), divisor)
-
     // So if the reduced parts don't fit in 128 bits, no others do.
     lowest_terms_are_least(top, bottom, other.numerator.value(), other.denominator.value())
   }
