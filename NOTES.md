@@ -12,10 +12,12 @@
 5. No corner is restored before the corners that control it, and a cycle is reported.
 6. A fraction whose parts would overflow is reported, never rounded.
 7. The report shows the figures that were really used, so an examiner who works them by hand gets the same position.
+8. A sound survey is restored in any valid order, and the reason given for a refusal is true.
 
 ## Other rules
 - The first problem fails the whole survey, so there's never a partial plat. If there are several cycles, one is reported, with just the corners that are on it.
 - A corner that controls itself is a cycle, and so are two lost corners on one line that control each other. Tie each of those to the found corners, with the record distances added up.
+- If an order of work leaves out a lost control, the problem names the first corner that needs it, as if the control came later.
 - Names are compared exactly as they're spelled, and each can be added once.
 - Lost corners are restored in the order that they were added, except that a corner's lost controls go before it.
 - Overflow is reported if any figure of the working doesn't fit in lowest terms: the record length, the ratio, the measured latitude or departure, the offset or the position. So near the limit, swapping a single proportion's two controls can change whether it overflows, though never the position.

@@ -47,12 +47,29 @@ Whenever `restore` or `restore_in_order` returns a plat:
 - A single-proportion corner divides both the latitude and the departure between its controls in exactly the record ratio.
 - A double-proportion corner's northing divides the latitude between its north and south controls in exactly their record ratio, and its easting does the same between its east and west controls.
 - A single-proportion corner lies between its controls. A double-proportion corner is south of its north control, north of its south one, and likewise between the other two.
+- Each lost corner was restored once, after any of its controls that are lost.
 - Any other order that returns a plat gives the same positions, whatever order the corners were added in.
 - Each entry in `restorations` has the exact figures for its controls and record distances, and ends at its corner's position.
 
-Arithmetic on fractions is proved to be exact, and to report an overflow only when no 128-bit fraction has the answer's value. The proofs rely on the claims of Stet's `big` package.
+An order is *valid* if it has each lost corner once, after its lost controls, and nothing else. A survey is *sound* if, for each lost corner:
+- its controls are all in the survey, and none is named twice;
+- its record distances are more than 0;
+- its two controls are apart, or its north control is north of its south one and its east control is east of its west one;
+- every figure of its working fits in a fraction.
+
+Then:
+- `restore_in_order` returns a plat exactly when the survey is sound and the order is valid. So if one order succeeds, every valid one does.
+- When it refuses, the reason is true of the corner that it names, and of the control if it names one. Which of several true reasons it gives isn't proved.
+- `restore` never returns a plat for a survey that isn't sound. If `order_of_work` gives it a valid order, it restores every sound survey and refuses only for a true reason. That the order is valid is only tested.
+- Adding a corner is refused exactly when its name is taken, and changes no other corner.
+
+Arithmetic on fractions is proved to be exact, and to report an overflow only when no 128-bit fraction has the answer's value.
+
+The proofs rely on the claims of Stet's `big` package and its standard library. They're about calls that end without a panic, so they don't cover running out of memory, or the few explicit panics that mark cases that should be impossible.
 
 ## What's only tested
-- That a sound survey isn't refused, that one valid order succeeds whenever another does, and that a refusal gives the right reason. Random surveys are compared with a model whose fractions have no limit.
-- Finding an order of work, and finding cycles. That each corner comes after its controls is checked on every call.
-- Reading and writing lengths, and the text of the report, whose sums a test reads back and redoes.
+- That `order_of_work` finds a valid order whenever there is one, and otherwise reports a true cycle. It uses Stet's `graph` package, and is compared with a plain recursion on every way for four corners to control each other, and on larger random surveys. `restore` checks the order on every call, so a bad one would cause a refusal and never a wrong position.
+- The text of the report. A test works random surveys from their reports, and checks each table of controls, each sum and each measured length.
+- Reading and writing lengths, and the wording of each refusal.
+
+Random surveys are also compared with a model that shares nothing with the code or its claims. They have whole and fractional links, and corners that are scattered or on cardinal lines.
