@@ -39,15 +39,22 @@ pub fn Method.controls(self) -> List<Text> {
 
 pub fn restore_corner(corner: Str, method: Method, known: Map<Text, Position>) -> Restoration
     fails Problem {
-  claim succeeds == method.is_sound(known)
   claim if fails problem {
     problem.corner == corner and method.has_fault(problem.reason, known)
   }
 
+  claim succeeds == method.is_sound(known)
   claim if succeeds { result.corner == corner and result.method == method }
   claim if succeeds { obeys(result.position(), method, known) }
   claim if succeeds { is_within_controls(result.position(), method, known) }
   claim if succeeds { result.has_exact_working(known) }
+
+  // A refusal that's true shows that the method is unsound. This saves the prover a long search.
+  prove every fault: Reason {
+    if method.has_fault(fault, known) { not method.is_sound(known) }
+  } by {
+    stays_faulty(method, fault, known, known)
+  }
 
   (latitude, departure) = {
     refuse_repeats(method.controls())
