@@ -145,3 +145,12 @@ test "a long chain of dependent corners is restored, though it's added last firs
 
   expect survey.restore().positions["1"] == at(1, 0)
 }
+
+test "a ratio can be checked from the working, on a line that runs south" {
+  var survey = Survey()
+  survey.add_found("N", at(8025, 0))
+  survey.add_found("S", at(0, 0))
+  survey.add_lost("X", :single(tie("N", 2000), tie("S", 6000)))
+  working = survey.restore().restorations[0].latitude
+  expect working.offset.over(working.measured) == Fraction(1, 4)
+}
