@@ -38,12 +38,18 @@ Overflow is Shown {
 }
 
 pub fn Fraction.new(numerator: Int, denominator: Int = 1) -> Fraction {
-  require denominator > 0
-  claim result.value().equals(Rational { top: numerator, bottom: denominator })
+  require denominator != 0
+  claim result.value().equals(ratio_of(numerator, denominator))
 
   Fraction.from_big(Integer.from_int(numerator), Integer.from_int(denominator)) catch _ {
     panic("a ratio of two Ints fits in 128 bits")
   }
+}
+
+pub fn Fraction.is_zero(self) -> Bool {
+  claim result == (@value().top == 0)
+
+  @numerator == u128.zero
 }
 
 pub fn Fraction.is_positive(self) -> Bool {
@@ -82,7 +88,7 @@ pub fn Fraction.times(self, other: Fraction) -> Fraction fails Overflow {
 }
 
 pub fn Fraction.over(self, divisor: Fraction) -> Fraction fails Overflow {
-  require divisor.is_positive()
+  require not divisor.is_zero()
   spec exact = @value().over(divisor.value())
   claim if succeeds { result.value().equals(exact) } else { exact.overflows() }
 
@@ -171,6 +177,12 @@ fn narrow(number: Nat) -> U128? {
 // A rational number of any size, in any terms.
 pub spec data Rational { top: Int, bottom: Int } where bottom > 0
 
+pub spec fn ratio_of(top: Int, bottom: Int) -> Rational {
+  require bottom != 0
+
+  if bottom > 0 { Rational { top, bottom } } else { Rational { top: -top, bottom: -bottom } }
+}
+
 pub spec fn Fraction.value(self) -> Rational {
   top = if @is_negative { -@numerator.value() } else { @numerator.value() }
   Rational { top, bottom: @denominator.value() }
@@ -197,9 +209,9 @@ pub spec fn Rational.times(self, other: Rational) -> Rational {
 }
 
 pub spec fn Rational.over(self, divisor: Rational) -> Rational {
-  require divisor.top > 0
+  require divisor.top != 0
 
-  Rational { top: @top * divisor.bottom, bottom: @bottom * divisor.top }
+  ratio_of(@top * divisor.bottom, @bottom * divisor.top)
 }
 
 // No Fraction has this value.

@@ -32,6 +32,13 @@ test "arithmetic is exact" {
   expect third.is_less_than(half) and not half.is_less_than(third) and not half.is_less_than(half)
 }
 
+test "dividing undoes multiplying, whatever the signs" (a: i32, b: i32, c: i32, d: i32) {
+  if b == 0 or c == 0 or d == 0 { return }
+  (number, factor) = (Fraction.new(a, b), Fraction.new(c, d))
+  expect number.times(Fraction.new(b)) == Fraction.new(a)
+  expect number.times(factor).over(factor) == number
+}
+
 test "an answer that doesn't fit is reported" {
   (huge, tiny) = (Fraction.from_big(largest, one), Fraction.from_big(one, largest))
   expect huge.plus(Fraction.new(1)) fails Overflow {}
