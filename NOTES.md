@@ -25,4 +25,3 @@
 - A double proportion's measured lengths are the latitude between its north and south controls, and the departure between its east and west ones.
 - The report rounds one figure: a single proportion's measured length, when that's irrational. It's given to the nearest hundredth of a link, is marked "about", and plays no part in placing the corner.
 - A length in text needs its unit: ch, chs, chain or chains, and lk, lks, link or links.
-- A fraction's denominator, and the divisor of `over`, have to be positive. Anything else is the caller's mistake, and panics.

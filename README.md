@@ -37,7 +37,7 @@ Every length is a `Fraction` of links, at 100 to a chain. A position is a northi
 | `survey.order_of_work()`, `survey.restore_in_order(names)` | The two halves of `restore`, for working in an order of your own. |
 | `plat.report()` | Lists each corner's controls, record and measured lengths, ratios and arithmetic. |
 | `chains(40, 12)`, `parse_length("40 ch 12 1/2 lk")`, `format_length(links)` | Make, read and write lengths. `parse_length` also reads decimals, as in `79.96 ch`. |
-| `Fraction(1, 3)` | Makes a fraction, which has `plus`, `minus`, `times`, `over` and `is_less_than`. |
+| `Fraction(1, 3)` | Makes a fraction, which has `plus`, `minus`, `times`, `over`, `is_zero` and `is_less_than`. A denominator or a divisor of 0 panics. |
 
 A survey that can't be restored fails with a `Problem`, which names the corner and the reason: a cycle, a missing or repeated control, a record distance that isn't positive, controls that coincide or are the wrong way round, or a fraction whose numerator or denominator needs more than 128 bits.
 

@@ -97,18 +97,23 @@ pub fn Fraction.over(self, divisor: Fraction) -> Fraction fails Overflow {
 
 // Reduces top / bottom to lowest terms.
 internal fn Fraction.from_big(top: Integer, bottom: Integer) -> Fraction fails Overflow {
-  require not bottom.negative and not bottom.is_zero()
-  spec exact = Rational { top: top.value(), bottom: bottom.value() }
+  require not bottom.is_zero()
+  spec exact = ratio_of(top.value(), bottom.value())
   claim if succeeds { result.value().equals(exact) } else { exact.overflows() }
 
-  proof gcd_divides(top.magnitude.value(), bottom.value())
+  proof gcd_divides(top.magnitude.value(), bottom.magnitude.value())
   divisor = common_divisor(top.magnitude, bottom.magnitude)
   numerator = quotient(top.magnitude, divisor)
   denominator = quotient(bottom.magnitude, divisor)
-  proof reduces(top.magnitude.value(), bottom.value(), numerator.value(), denominator.value())
+  proof reduces(
+    top.magnitude.value(),
+    bottom.magnitude.value(),
+    numerator.value(),
+    denominator.value(),
+  )
   proof top.magnitude.equals_by_value(Nat { limbs: [] })
   Fraction {
-    is_negative: top.negative,
+    is_negative: top.negative != bottom.negative and not top.is_zero(),
     numerator: narrow(numerator) else fail Overflow {},
     denominator: narrow(denominator) else fail Overflow {},
   }
