@@ -1,3 +1,6 @@
+import random
+import tasks
+
 test "a chain is 100 links" {
   expect chains(40, 12) == Fraction(4012) and chains(80) == Fraction(8000)
   expect "{chains(Int.max_value(), Int.max_value())}" == "931560575722332356507"
@@ -76,6 +79,21 @@ test "a length that needs more than 128 bits is reported" {
   expect parse_length("0.{"0".repeat(37)}1 lk") succeeds
   expect parse_length("0.{"0".repeat(38)}1 lk") fails Overflow {}
   expect parse_length("340282366920938463463374607431768211456 lk") fails Overflow {}
+}
+
+fn random_digits(edit rng: random.Rng, count: Size) -> Text {
+  var digits = ""
+  for _ in 0..count { digits.add_int(1 + rng.below(9)) }
+  digits
+}
+
+fn parse_in_time(text: Str) -> Fraction {
+  tasks.isolated(limits: tasks.Limits { cpu: :total(3s) }, () => parse_length(text))
+}
+
+test "a very long decimal is refused without a long wait" {
+  var rng = random.new(1)
+  expect parse_in_time("0.{random_digits(edit rng, 200_000)} lk") fails Overflow {}
 }
 
 test "lengths are written in chains and links" {
