@@ -96,6 +96,27 @@ test "a very long decimal is refused without a long wait" {
   expect parse_in_time("0.{random_digits(edit rng, 200_000)} lk") fails Overflow {}
 }
 
+// Each capital letter stands for its own run of 100,000 digits.
+fn with_long_numbers(form: Str) -> Text {
+  var rng = random.new(1), text: Text = form
+  for letter in ["A", "B", "C"] {
+    text = text.replace(letter, random_digits(edit rng, 100_000))
+  }
+
+  text
+}
+
+test "a long number is quickly refused, wherever it is in a length" {
+  number = each("A", "0.A", "A.B", "1/A", "A/B", "AB/C", "A/BC", "A B/C")
+  (before, after) = each(("", " lk"), ("-", " ch"), ("1/3 ch ", " lk"), ("", " ch 0.5 lk"))
+  expect parse_in_time(with_long_numbers("{before}{number}{after}")) fails Overflow {}
+}
+
+test "long numbers that cancel are quickly read" {
+  (form, links) = each(("0/A lk", 0), ("A00/A lk", 100), ("-A/A ch 2 B0/B lk", -112))
+  expect parse_in_time(with_long_numbers(form)) == Fraction(links)
+}
+
 test "lengths are written in chains and links" {
   expect format_length(Fraction(8025, 2)) == "40 ch 12 1/2 lk"
   expect format_length(Fraction(-8000)) == "-80 ch"
