@@ -102,7 +102,14 @@ internal fn Fraction.from_big(top: Integer, bottom: Integer) -> Fraction fails O
   claim if succeeds { result.value().equals(exact) } else { exact.overflows() }
 
   proof gcd_divides(top.magnitude.value(), bottom.magnitude.value())
-  divisor = common_divisor(top.magnitude, bottom.magnitude)
+
+  // A divisor that's no more than this would leave one of the parts with over 128 bits.
+  too_small = larger(top.magnitude, bottom.magnitude).shr(128)
+  divisor = common_divisor(top.magnitude, bottom.magnitude, too_small) else {
+    proof small_gcd_overflows(top.value(), bottom.value())
+    fail Overflow {}
+  }
+
   numerator = quotient(top.magnitude, divisor)
   denominator = quotient(bottom.magnitude, divisor)
   proof reduces(
@@ -133,16 +140,27 @@ internal fn Fraction.bottom(self) -> Integer {
   widen(@denominator).to_integer()
 }
 
-// Euclid's algorithm. big has a gcd too, but proofs can't rely on it.
-fn common_divisor(first: Nat, second: Nat) -> Nat {
-  claim result.value() == gcd(first.value(), second.value())
+fn larger(a: Nat, b: Nat) -> read Nat {
+  if a.compare(b) < 0 { b } else { a }
+}
+
+// Euclid's algorithm. It gives up once the gcd can't be more than `too_small`, since on long
+// numbers the rest of the steps could take minutes. big has a gcd too, but proofs can't rely on it.
+fn common_divisor(first: Nat, second: Nat, too_small: Nat) -> Nat? {
+  spec exact = gcd(first.value(), second.value())
+  claim if result is some(divisor) { divisor.value() == exact } else { exact <= too_small.value() }
   claim terminates
 
   var a = copy first, b = copy second
   loop {
     // Taking a remainder keeps the gcd, and the gcd of a and 0 is a.
-    invariant gcd(a.value(), b.value()) == gcd(first.value(), second.value())
+    invariant gcd(a.value(), b.value()) == exact
     decreases b.value()
+
+    if not b.is_zero() and b.compare(too_small) <= 0 {
+      proof gcd_divides(a.value(), b.value())
+      return none
+    }
 
     division = a.div_rem(b) else return a
     (a, b) = (b, division.remainder)

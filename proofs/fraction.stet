@@ -85,6 +85,19 @@ proof fn reduces(a: Int, b: Int, top: Int, bottom: Int) {
   }
 }
 
+// If the gcd is this small, the larger part has over 128 bits even in lowest terms.
+proof fn small_gcd_overflows(top: Int, bottom: Int) {
+  spec (a, b) = (top.abs(), bottom.abs())
+
+  require bottom != 0, gcd(a, b) <= max(a, b) / (1 << 128)
+
+  claim ratio_of(top, bottom).overflows()
+
+  gcd_divides(a, b)
+  reduces(a, b, a / gcd(a, b), b / gcd(a, b))
+  prove a / gcd(a, b) >= 1 << 128 or b / gcd(a, b) >= 1 << 128
+}
+
 // A value has only one form in lowest terms.
 pub proof fn equal_values_are_equal(a: Fraction, b: Fraction) {
   require a.value().equals(b.value())
