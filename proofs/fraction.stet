@@ -52,8 +52,6 @@ proof fn lowest_terms_are_least(top: Int, bottom: Int, other_top: Int, other_bot
 
   x = bezout(top, bottom).of_a
   y = bezout(top, bottom).of_b
-  multiply_both_sides(x * top + y * bottom, 1, other_bottom)
-
   scale = x * other_top + y * other_bottom
 
   // The other parts are a whole multiple of these.
