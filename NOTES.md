@@ -1,6 +1,10 @@
 # Notes
 
 ## Open questions
+- **Mislabeled controls.** A double proportion is refused only if its north control isn't north of its south one, or its east control isn't east of its west one. So 5 of the 23 wrong ways to label four controls can pass. Exchanging north and east, with every control 40 chains away, moves the corner about 28 chains with no warning. Should each pair also have to run more along its own axis than across it? That could refuse a very distorted survey.
+- **Blunders in the record.** No limit is put on how far the measured distance may differ from the record. Giving 40 links for 40 chains puts a quarter corner 79 links from its control, and only the report's lengths show it. Should there be a tolerance, and what?
+- **Negative chains.** `chains(-40, 12)` adds its arguments, and is -39 ch 88 lk. In text the sign covers the whole length, so `parse_length("-40 ch 12 lk")` is 24 links less. Should `chains` do the same, or refuse mixed signs? Either would change what a caller gets today.
+- **Names that look alike.** "A" and "A " are different corners, but the report prints them alike, and a refusal doesn't quote the name. Should names be trimmed, refused or quoted?
 - **Record bearings.** The spec gives record distances and no bearings, so double proportion takes each record distance as running due north-south or east-west. Where a record line is off cardinal, the caller has to give its cardinal equivalent.
 - **Curvature.** Positions are on a plane, and single proportion puts a corner on the straight line between its controls. No offset to a latitudinal curve is applied.
 
@@ -18,10 +22,9 @@
 - The first problem fails the whole survey, so there's never a partial plat. If there are several cycles, one is reported, with just the corners that are on it.
 - A corner that controls itself is a cycle, and so are two lost corners on one line that control each other. Tie each of those to the found corners, with the record distances added up.
 - If an order of work leaves out a lost control, the problem names the first corner that needs it, as if the control came later.
-- Names are compared exactly as they're spelled, and each can be added once.
+- Names are compared exactly as they're spelled, and each can be added once. In the report, a line break or other control character in a name becomes U+FFFD.
 - Lost corners are restored in the order that they were added, except that a corner's lost controls go before it.
 - Overflow is reported if any figure of the working doesn't fit in lowest terms: the record length, the ratio, the measured latitude or departure, the offset or the position. So near the limit, swapping a single proportion's two controls can change whether it overflows, though never the position.
-- No limit is put on how far the measured distance may differ from the record.
 - A double proportion's measured lengths are the latitude between its north and south controls, and the departure between its east and west ones.
 - The report rounds one figure: a single proportion's measured length, when that's irrational. It's given to the nearest hundredth of a link, is marked "about", and plays no part in placing the corner.
-- A length in text needs its unit: ch, chs, chain or chains, and lk, lks, link or links.
+- A length in text needs its unit: ch, chs, chain or chains, and lk, lks, link or links. Its numbers may have any number of digits.

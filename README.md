@@ -36,10 +36,12 @@ Every length is a `Fraction` of links, at 100 to a chain. A position is a northi
 | `survey.restore()` | Returns a `Plat`, with every corner's `positions` and each lost corner's working in `restorations`. |
 | `survey.order_of_work()`, `survey.restore_in_order(names)` | The two halves of `restore`, for working in an order of your own. |
 | `plat.report()` | Lists each corner's controls, record and measured lengths, ratios and arithmetic. |
-| `chains(40, 12)`, `parse_length("40 ch 12 1/2 lk")`, `format_length(links)` | Make, read and write lengths. `parse_length` also reads decimals, as in `79.96 ch`. |
+| `chains(40, 12)`, `parse_length("40 ch 12 1/2 lk")`, `format_length(links)` | Make, read and write lengths. `parse_length` also reads decimals, as in `79.96 ch`. For -40 ch 12 lk, write `chains(-40, -12)`. |
 | `Fraction(1, 3)` | Makes a fraction, which has `plus`, `minus`, `times`, `over`, `is_zero` and `is_less_than`. A denominator or a divisor of 0 panics. |
 
-A survey that can't be restored fails with a `Problem`, which names the corner and the reason: a cycle, a missing or repeated control, a record distance that isn't positive, controls that coincide or are the wrong way round, or a fraction whose numerator or denominator needs more than 128 bits.
+A survey that can't be restored fails with a `Problem`, which names the corner and the reason: a cycle, a missing or repeated control, a record distance that isn't positive, a single proportion's controls that coincide, opposite controls that are the wrong way round, or a fraction whose numerator or denominator needs more than 128 bits.
+
+Other slips in the input aren't caught, such as an east control that's labeled north, or a record distance in the wrong unit. What follows is proved of the labels and distances that you give, so check those in the report.
 
 ## What's proved
 Whenever `restore` or `restore_in_order` returns a plat:
@@ -70,6 +72,6 @@ The proofs rely on the claims of Stet's `big` package and its standard library. 
 ## What's only tested
 - That `order_of_work` finds a valid order whenever there is one, and otherwise reports a true cycle. It uses Stet's `graph` package, and is compared with a plain recursion on every way for four corners to control each other, and on larger random surveys. `restore` checks the order on every call, so a bad one would cause a refusal and never a wrong position.
 - The text of the report. A test works random surveys from their reports, and checks each table of controls, each sum and each measured length.
-- Reading and writing lengths, and the wording of each refusal.
+- Reading and writing lengths, that a very long one is read or refused quickly, and the wording of each refusal.
 
 Random surveys are also compared with a model that shares nothing with the code or its claims. They have whole and fractional links, and corners that are scattered or on cardinal lines.
