@@ -213,6 +213,25 @@ pub spec fn Cross.runs_east(self, known: Map<Text, Position>) -> Bool {
     and w.easting.value().is_less_than(e.easting.value())
 }
 
+// Each of b's controls is one of a's, and is in the same position.
+pub spec fn share_controls(
+  a: Cross,
+  a_known: Map<Text, Position>,
+  b: Cross,
+  b_known: Map<Text, Position>,
+) -> Bool {
+  every tie in Method.double(b).ties() {
+    Method.double(a).has_control(tie.corner) and a_known.get(tie.corner) == b_known.get(tie.corner)
+  }
+}
+
+pub spec fn share_labels(a: Cross, b: Cross) -> Bool {
+  a.north.corner == b.north.corner
+    and a.south.corner == b.south.corner
+    and a.east.corner == b.east.corner
+    and a.west.corner == b.west.corner
+}
+
 // Some figure of the working, for either coordinate, doesn't fit in a Fraction.
 pub spec fn Method.overflows(self, known: Map<Text, Position>) -> Bool {
   (south, north, west, east) = match self {

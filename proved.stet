@@ -1,6 +1,7 @@
 // Laws that compare several calls. This file is only here for its proofs.
 
-import ./corners { Position, Survey }
+import ./corners { Cross, Position, Survey }
+import ./method { share_controls, share_labels }
 
 // Restoring the same corners in any valid order gives the same positions, whether the caller or the
 // package chooses the order. The two surveys may have had their corners added in different orders
@@ -38,6 +39,25 @@ pub proof fn every_valid_order_succeeds(a: Survey, b: Survey, a_order: [Text], b
     if a.is_soundly_solved_by(positions) { b.is_soundly_solved_by(positions) }
   } by {
     same_solutions(a, b, positions)
+  }
+}
+
+// Of the 24 ways to label four controls, at most one is ever accepted, whatever the record
+// distances and the order of work.
+pub proof fn only_one_labeling_is_accepted(
+  a: Survey,
+  b: Survey,
+  a_order: [Text],
+  b_order: [Text],
+  corner: Text,
+  cross: Cross,
+  relabeled: Cross,
+) {
+  require a.lost.get(corner) == :double(cross), b.lost.get(corner) == :double(relabeled)
+  claim if a.restore_in_order(a_order) returns one and b.restore_in_order(b_order) returns other {
+    if share_controls(cross, one.positions, relabeled, other.positions) {
+      share_labels(cross, relabeled)
+    }
   }
 }
 

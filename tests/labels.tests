@@ -1,6 +1,7 @@
 // A double proportion whose controls have the wrong labels has to be refused.
 
-import corners { Control, Cross, Position, Survey }
+import arrays
+import corners { Cross, Position, Survey }
 import ../helpers { at, tie }
 
 // The found corners N, S, E and W are at these positions, and the lost corner X is tied to them.
@@ -33,4 +34,30 @@ test "exchanging the north and east controls is refused" {
   expect survey_of(square, cross).restore().positions["X"] == at(0, 0)
   expect refusal(survey_of(square, Cross { ..cross, north: cross.east, east: cross.north }))
     == mislabeled
+}
+
+// The 24 ways to label a cross's controls. The first is the cross itself.
+fn labelings(cross: Cross) -> List<Cross> {
+  controls = [cross.north, cross.south, cross.east, cross.west]
+  var crosses = List<Cross>()
+  for north in controls {
+    for south in controls {
+      for east in controls {
+        for west in controls {
+          if Set.of([north.corner, south.corner, east.corner, west.corner]).size == 4 {
+            crosses.push(Cross { north, south, east, west })
+          }
+        }
+      }
+    }
+  }
+
+  expect crosses.size == 24 and crosses[0] == cross
+  crosses
+}
+
+test "at most one way to label any four controls is accepted" (points: [(i8, i8); 4]) {
+  positions = arrays.map(points, ((northing, easting)) => at(northing, easting))
+  crosses = labelings(cross_of(10, 20, 30, 40))
+  expect crosses.count(cross => refusal(survey_of(positions, cross)) is none) <= 1
 }
