@@ -1,7 +1,6 @@
 # Notes
 
 ## Open questions
-- **Mislabeled controls.** A double proportion is refused only if its north control isn't north of its south one, or its east control isn't east of its west one. So 5 of the 23 wrong ways to label four controls can pass. Exchanging north and east, with every control 40 chains away, moves the corner about 28 chains with no warning. Should each pair also have to run more along its own axis than across it? That could refuse a very distorted survey.
 - **Blunders in the record.** No limit is put on how far the measured distance may differ from the record. Giving 40 links for 40 chains puts a quarter corner 79 links from its control, and only the report's lengths show it. Should there be a tolerance, and what?
 - **Negative chains.** `chains(-40, 12)` adds its arguments, and is -39 ch 88 lk. In text the sign covers the whole length, so `parse_length("-40 ch 12 lk")` is 24 links less. Should `chains` do the same, or refuse mixed signs? Either would change what a caller gets today.
 - **Names that look alike.** "A" and "A " are different corners, but the report prints them alike, and a refusal doesn't quote the name. Should names be trimmed, refused or quoted?
@@ -16,7 +15,8 @@
 5. No corner is restored before the corners that control it, and a cycle is reported.
 6. A fraction whose parts would overflow is reported, never rounded.
 7. The report shows the figures that were really used, so an examiner who works them by hand gets the same position.
-8. A sound survey is restored in any valid order, and the reason given for a refusal is true.
+8. A sound survey, which needs fitting labels too, is restored in any valid order, and the reason given for a refusal is true.
+9. Of the 24 ways to label four controls, at most one is ever accepted. Controls are never relabeled for the caller.
 
 ## Other rules
 - The first problem fails the whole survey, so there's never a partial plat. If there are several cycles, one is reported, with just the corners that are on it.

@@ -39,9 +39,11 @@ Every length is a `Fraction` of links, at 100 to a chain. A position is a northi
 | `chains(40, 12)`, `parse_length("40 ch 12 1/2 lk")`, `format_length(links)` | Make, read and write lengths. `parse_length` also reads decimals, as in `79.96 ch`. For -40 ch 12 lk, write `chains(-40, -12)`. |
 | `Fraction(1, 3)` | Makes a fraction, which has `plus`, `minus`, `times`, `over`, `is_zero` and `is_less_than`. A denominator or a divisor of 0 panics. |
 
-A survey that can't be restored fails with a `Problem`, which names the corner and the reason: a cycle, a missing or repeated control, a record distance that isn't positive, a single proportion's controls that coincide, opposite controls that are the wrong way round, or a fraction whose numerator or denominator needs more than 128 bits.
+A survey that can't be restored fails with a `Problem`, which names the corner and the reason: a cycle, a missing or repeated control, a record distance that isn't positive, a single proportion's controls that coincide, opposite controls that are the wrong way round, controls that seem to be mislabeled, or a fraction whose numerator or denominator needs more than 128 bits.
 
-Other slips in the input aren't caught, such as an east control that's labeled north, or a record distance in the wrong unit. What follows is proved of the labels and distances that you give, so check those in the report.
+A double proportion's labels *fit* if the measured latitude, from south to north, plus the measured departure, from west to east, is more than any other way of labeling the same four controls would make it. If they don't fit, and the corner has no other fault, it's refused as mislabeled. The comparison is exact, and never overflows.
+
+Other slips in the input aren't caught, such as a record distance in the wrong unit. What follows is proved of the labels and distances that you give, so check those in the report.
 
 ## What's proved
 Whenever `restore` or `restore_in_order` returns a plat:
@@ -57,11 +59,13 @@ An order is *valid* if it has each lost corner once, after its lost controls, an
 - its controls are all in the survey, and none is named twice;
 - its record distances are more than 0;
 - its two controls are apart, or its north control is north of its south one and its east control is east of its west one;
+- its labels fit, if it's a double proportion;
 - every figure of its working fits in a fraction.
 
 Then:
 - `restore_in_order` returns a plat exactly when the survey is sound and the order is valid. So if one order succeeds, every valid one does.
-- When it refuses, the reason is true of the corner that it names, and of the control if it names one. Which of several true reasons it gives isn't proved.
+- When it refuses, the reason is true of the corner that it names, and of the control if it names one. A corner is called mislabeled only if it has no other fault, but otherwise which of several true reasons is given isn't proved.
+- Of the 24 ways to label four controls, at most one is ever accepted, whatever the record distances.
 - `restore` never returns a plat for a survey that isn't sound. If `order_of_work` gives it a valid order, it restores every sound survey and refuses only for a true reason. That the order is valid is only tested.
 - Adding a corner is refused exactly when its name is taken, and changes no other corner.
 

@@ -119,7 +119,7 @@ pub fn Survey.order_of_work(self) -> List<Text> fails Problem {
 pub fn Survey.restore_in_order(self, order: [Text]) -> Plat fails Problem {
   claim if fails problem { @has_fault(problem) or @is_misordered(order, problem) }
   claim succeeds == (@is_sound() and @is_valid_order(order))
-  claim if succeeds { @is_solved_by(result.positions) }
+  claim if succeeds { @is_soundly_solved_by(result.positions) }
   claim if succeeds { @has_no_solution_but(result.positions) }
   claim if succeeds { @keeps_corners_within_controls(result.positions) }
   claim if succeeds { @is_worked_in(result.restorations) }

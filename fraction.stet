@@ -140,6 +140,43 @@ internal fn Fraction.bottom(self) -> Integer {
   widen(@denominator).to_integer()
 }
 
+// A fraction of any size and in any terms, for a comparison that mustn't overflow. It's never
+// reduced, so it only suits a few steps of arithmetic.
+internal type BigFraction { top: Integer, bottom: Integer }
+  claim @bottom.value() > 0
+
+internal fn Fraction.big(self) -> BigFraction {
+  claim result.value() == @value()
+
+  BigFraction { top: @top(), bottom: @bottom() }
+}
+
+internal fn BigFraction.is_less_than(self, other: BigFraction) -> Bool {
+  claim result == @value().is_less_than(other.value())
+
+  @top.mul(other.bottom).compare(other.top.mul(@bottom)) < 0
+}
+
+internal fn BigFraction.plus(self, other: BigFraction) -> BigFraction {
+  claim result.value() == @value().plus(other.value())
+
+  top = @top.mul(other.bottom).add(other.top.mul(@bottom))
+  BigFraction { top, bottom: @bottom.mul(other.bottom) }
+}
+
+internal fn BigFraction.minus(self, other: BigFraction) -> BigFraction {
+  claim result.value() == @value().minus(other.value())
+
+  top = @top.mul(other.bottom).sub(other.top.mul(@bottom))
+  BigFraction { top, bottom: @bottom.mul(other.bottom) }
+}
+
+internal fn BigFraction.abs(self) -> BigFraction {
+  claim result.value() == @value().abs()
+
+  BigFraction { top: @top.abs(), bottom: @bottom }
+}
+
 fn larger(a: Nat, b: Nat) -> read Nat {
   if a.compare(b) < 0 { b } else { a }
 }
@@ -211,6 +248,10 @@ pub spec fn Fraction.value(self) -> Rational {
   Rational { top, bottom: @denominator.value() }
 }
 
+internal spec fn BigFraction.value(self) -> Rational {
+  Rational { top: @top.value(), bottom: @bottom.value() }
+}
+
 pub spec fn Rational.equals(self, other: Rational) -> Bool {
   @top * other.bottom == other.top * @bottom
 }
@@ -236,6 +277,8 @@ pub spec fn Rational.over(self, divisor: Rational) -> Rational {
 
   ratio_of(@top * divisor.bottom, @bottom * divisor.top)
 }
+
+pub spec fn Rational.abs(self) -> Rational { Rational { top: max(@top, -@top), bottom: @bottom } }
 
 // No Fraction has this value.
 pub spec fn Rational.overflows(self) -> Bool {

@@ -1,4 +1,4 @@
-// Short ways to write a test's positions and controls, in whole links.
+// Short ways to write a test's positions and controls in whole links, and the rule on labels.
 
 import ./fraction { Fraction }
 import ./method { Control, Position }
@@ -8,3 +8,18 @@ pub fn at(northing: Int, easting: Int) -> Position {
 }
 
 pub fn tie(corner: Str, links: Int) -> Control { Control { corner, record: Fraction(links) } }
+
+// The 24 orders of four controls, as indexes for north, south, east and west. The first is 0 to 3.
+pub fn labelings() -> List<[Int; 4]> {
+  all = List.filled_by(256, code => [code / 64, code / 16 % 4, code / 4 % 4, code % 4])
+  all.filter(order => Set.of(order).size == 4)
+}
+
+// Tries every other labeling of the (northing, easting) of a north, south, east and west control.
+pub fn is_mislabeled(controls: [(Int, Int); 4]) -> Bool {
+  sums = labelings().map(([n, s, e, w]) => {
+    (controls[n].0 - controls[s].0) + (controls[e].1 - controls[w].1)
+  })
+
+  sums[1..].any(sum => sum >= sums[0])
+}

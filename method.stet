@@ -3,6 +3,7 @@
 part proofs/method
 
 import ./fraction { Fraction, Overflow }
+import ./labels { fit_best, labels_fit, only_one_order_fits }
 import ./problem { Problem, Reason }
 import ./proportion {
   Proportion, RecordDistance, divides, is_between, only_one_point_divides, outgrows, proportion,
@@ -84,13 +85,18 @@ fn single(from: Control, to: Control, known: Map<Text, Position>) -> (Proportion
 }
 
 fn double(cross: Cross, known: Map<Text, Position>) -> (Proportion, Proportion) fails Reason {
-  (north, south) = (locate(cross.north, known).northing, locate(cross.south, known).northing)
-  (east, west) = (locate(cross.east, known).easting, locate(cross.west, known).easting)
+  (north, south) = (locate(cross.north, known), locate(cross.south, known))
+  (east, west) = (locate(cross.east, known), locate(cross.west, known))
 
   // Controls that aren't where their labels say have been mixed up, or their coordinates have.
-  if not south.is_less_than(north) { fail :north_is_not_north }
-  if not west.is_less_than(east) { fail :east_is_not_east }
-  (share(south, north, cross.south, cross.north), share(west, east, cross.west, cross.east))
+  if not south.northing.is_less_than(north.northing) { fail :north_is_not_north }
+  if not west.easting.is_less_than(east.easting) { fail :east_is_not_east }
+  latitude = share(south.northing, north.northing, cross.south, cross.north)
+  departure = share(west.easting, east.easting, cross.west, cross.east)
+
+  // This comes last, so that a corner with any other fault is refused for that.
+  if not labels_fit(north, south, east, west) { fail :mislabeled }
+  (latitude, departure)
 }
 
 fn locate(control: Control, known: Map<Text, Position>) -> Position fails Reason {
@@ -168,6 +174,10 @@ pub spec fn Method.has_control(self, name: Str) -> Bool {
 pub spec fn Method.is_sound(self, known: Map<Text, Position>) -> Bool {
   opaque
 
+  @is_sound_but_for_labels(known) and if self is :double(cross) { cross.has_fitting_labels(known) }
+}
+
+pub spec fn Method.is_sound_but_for_labels(self, known: Map<Text, Position>) -> Bool {
   (every tie in @ties() { known.has(tie.corner) and tie.record.is_positive() })
     and (every i in 0..@ties().size {
       every j in 0..i { @ties()[i].corner != @ties()[j].corner }
@@ -196,6 +206,9 @@ pub spec fn Method.has_fault(self, reason: Reason, known: Map<Text, Position>) -
       are_known and self is :single(from, to) and known.get(from.corner) == known.get(to.corner)
     :north_is_not_north => are_known and self is :double(cross) and not cross.runs_north(known)
     :east_is_not_east => are_known and self is :double(cross) and not cross.runs_east(known)
+    :mislabeled => @is_sound_but_for_labels(known)
+      and self is :double(cross)
+      and not cross.has_fitting_labels(known)
     :overflow => @overflows(known)
     else => false
   }
@@ -211,6 +224,14 @@ pub spec fn Cross.runs_east(self, known: Map<Text, Position>) -> Bool {
   known.get(@west.corner) is some(w)
     and known.get(@east.corner) is some(e)
     and w.easting.value().is_less_than(e.easting.value())
+}
+
+pub spec fn Cross.has_fitting_labels(self, known: Map<Text, Position>) -> Bool {
+  known.get(@north.corner) is some(n)
+    and known.get(@south.corner) is some(s)
+    and known.get(@east.corner) is some(e)
+    and known.get(@west.corner) is some(w)
+    and fit_best(n, s, e, w)
 }
 
 // Each of b's controls is one of a's, and is in the same position.

@@ -1,4 +1,4 @@
-import ./helpers { at, tie }
+import ./helpers { at, is_mislabeled, tie }
 
 // No control is on a cardinal line through another, so a wrong coordinate would show.
 fn known() -> Map<Text, Position> {
@@ -48,20 +48,32 @@ test "double proportion takes latitude from north and south, and departure from 
     == Position { northing: Fraction(10, 3), easting: Fraction(-4399, 400) }
 }
 
-test "a double proportion ignores each control's other coordinate" (
-  n: i32,
-  s: i32,
-  e: i32,
-  w: i32,
-) {
+fn check_other_coordinates(n: Int, s: Int, e: Int, w: Int) {
   moved = Map<Text, Position>.of_pairs([
     ("N", at(8030, n)),
     ("S", at(-4010, s)),
     ("E", at(e, 7990)),
     ("W", at(w, -8020)),
   ])
+  if is_mislabeled([(8030, n), (-4010, s), (e, 7990), (w, -8020)]) {
+    expect refusal(:double(cross()), moved) == :mislabeled
+    return
+  }
+
   expect restore_corner("X", :double(cross()), moved)
     == restore_corner("X", :double(cross()), known())
+}
+
+test "a control's other coordinate can show a wrong label, but never moves the corner" (
+  n: i32,
+  s: i32,
+  e: i32,
+  w: i32,
+) {
+  check_other_coordinates(n, s, e, w)
+
+  // These are near enough to their lines that the labels always fit.
+  check_other_coordinates(n % 4000, s % 4000, e % 4000, w % 4000)
 }
 
 test "a record distance has to be more than 0" {

@@ -13,6 +13,8 @@ pub type Reason =
   | controls_coincide
   | north_is_not_north
   | east_is_not_east
+  // Another way of labeling a double proportion's controls fits them as well or better.
+  | mislabeled
   | overflow
   // Each of these corners is controlled by the next, and the last by the first.
   | cycle(List<Text>)
@@ -33,6 +35,7 @@ Problem is Shown {
       :controls_coincide => "its two controls are at the same position"
       :north_is_not_north => "its north control isn't north of its south control"
       :east_is_not_east => "its east control isn't east of its west control"
+      :mislabeled => "its controls seem to be mislabeled"
       :overflow => "{Overflow {}}"
       :cycle(corners) => "its controls form a cycle: {corners.join(" needs ")} needs {@corner}"
       :not_lost => "it's in the order of work, but isn't a lost corner"

@@ -8,6 +8,7 @@ fn words_for(reason: Reason) -> Str {
     :controls_coincide => "its two controls are at the same position"
     :north_is_not_north => "its north control isn't north of its south control"
     :east_is_not_east => "its east control isn't east of its west control"
+    :mislabeled => "its controls seem to be mislabeled"
     :overflow => "a fraction's numerator or denominator needs more than 128 bits"
     :cycle(_) => "its controls form a cycle: X needs Q needs X"
     :not_lost => "it's in the order of work, but isn't a lost corner"
@@ -26,6 +27,7 @@ test "each refusal names the corner, and says what's wrong" {
     :controls_coincide,
     :north_is_not_north,
     :east_is_not_east,
+    :mislabeled,
     :overflow,
     :cycle(["X", "Q"]),
     :not_lost,

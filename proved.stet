@@ -1,7 +1,7 @@
 // Laws that compare several calls. This file is only here for its proofs.
 
 import ./corners { Cross, Position, Survey }
-import ./method { share_controls, share_labels }
+import ./method { only_one_labeling_is_sound, share_controls, share_labels }
 
 // Restoring the same corners in any valid order gives the same positions, whether the caller or the
 // package chooses the order. The two surveys may have had their corners added in different orders
@@ -58,6 +58,18 @@ pub proof fn only_one_labeling_is_accepted(
     if share_controls(cross, one.positions, relabeled, other.positions) {
       share_labels(cross, relabeled)
     }
+  }
+
+  prove every one: Map<Text, Position> {
+    every other: Map<Text, Position> {
+      if a.is_soundly_solved_by(one)
+          and b.is_soundly_solved_by(other)
+          and share_controls(cross, one, relabeled, other) {
+        share_labels(cross, relabeled)
+      }
+    }
+  } by {
+    only_one_labeling_is_sound(cross, one, relabeled, other)
   }
 }
 

@@ -46,3 +46,34 @@ pub proof fn stays_faulty(
   require every tie in method.ties() { known.has(tie.corner) == later.has(tie.corner) }
   claim not method.is_sound(later)
 }
+
+// Two sound ways to label the same controls are the same way.
+pub proof fn only_one_labeling_is_sound(
+  a: Cross,
+  a_known: Map<Text, Position>,
+  b: Cross,
+  b_known: Map<Text, Position>,
+) {
+  require Method.double(a).is_sound(a_known), Method.double(b).is_sound(b_known)
+  require share_controls(a, a_known, b, b_known)
+  claim share_labels(a, b)
+
+  only_one_order_fits(
+    [
+      a_known[a.north.corner],
+      a_known[a.south.corner],
+      a_known[a.east.corner],
+      a_known[a.west.corner],
+    ],
+    a.index_of(b.north),
+    a.index_of(b.south),
+    a.index_of(b.east),
+    a.index_of(b.west),
+  )
+}
+
+spec fn Cross.index_of(self, control: Control) -> Int {
+  if control.corner == @north.corner { return 0 }
+  if control.corner == @south.corner { return 1 }
+  if control.corner == @east.corner { 2 } else { 3 }
+}

@@ -4,7 +4,7 @@
 import big { Integer }
 import corners { Control, Cross, Fraction, Method, Position, Problem, Survey }
 import random
-import ../helpers { tie }
+import ../helpers { labelings, tie }
 
 data Exact { top: Integer, bottom: Integer }
 
@@ -59,7 +59,20 @@ fn control(to: Tie) -> Control {
   Control { corner: "{to.corner}", record: to.record.for_package() }
 }
 
-// These two add a lost corner, unless its controls don't span a line.
+// Returns the north, south, east and west ties, or nothing if two labelings share the largest sum.
+fn Model.best_labels(self, ties: [Tie]) -> List<Tie> {
+  points = ties.map(each => @points[each.corner])
+  var sums = labelings().map(([n, s, e, w]) => {
+    latitude = mix(points[n].northing, 1, points[s].northing, -1, 1)
+    departure = mix(points[e].easting, 1, points[w].easting, -1, 1)
+    (mix(latitude, 1, departure, 1, 1), [n, s, e, w])
+  })
+
+  sums.sort_with((a, b) => is_less(b.0, a.0))
+  if sums[0].0 == sums[1].0 { [] } else { sums[0].1.map(at => ties[at]) }
+}
+
+// These two add a lost corner, unless its controls don't span a line or have no best labels.
 
 fn Model.add_single(edit self, from: Tie, to: Tie) {
   (start, end) = (@points[from.corner], @points[to.corner])
@@ -70,13 +83,10 @@ fn Model.add_single(edit self, from: Tie, to: Tie) {
   @methods.push(:single(control(from), control(to)))
 }
 
-fn Model.add_double(edit self, take ties: List<Tie>) {
-  ties[..2].sort_with((a, b) => is_less(@points[a.corner].northing, @points[b.corner].northing))
-  ties[2..].sort_with((a, b) => is_less(@points[a.corner].easting, @points[b.corner].easting))
-  [south, north, west, east] = ties else panic("a double proportion has four controls")
+fn Model.add_double(edit self, ties: [Tie]) {
+  [north, south, east, west] = @best_labels(ties) else return
   (s, n) = (@points[south.corner].northing, @points[north.corner].northing)
   (w, e) = (@points[west.corner].easting, @points[east.corner].easting)
-  if s == n or w == e { return }
 
   northing = @split(s, n, south, north)
   easting = @split(w, e, west, east)
@@ -151,7 +161,7 @@ pub fn sound_survey(seed: u64, layout: Layout, precision: Precision) -> Survey? 
 test "random surveys get the model's positions, or overflow just when the model says so" {
   (layout, precision) = (each(Layout.all), each(Precision.all))
   var restored = 0, overflowed = 0
-  for seed in 0..200 {
+  for seed in 0..400 {
     (survey, model) = survey_and_model(u64(seed), layout, precision)
     as_built = List.filled_by(model.methods.size, at => "{found_count + at}")
     if model.overflows {

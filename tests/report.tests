@@ -1,6 +1,6 @@
-import corners { Cross, Fraction, Position, Survey }
+import corners { Cross, Fraction, Position, Problem, Survey }
 import corners/length { parse_length }
-import ../helpers { at, tie }
+import ../helpers { at, is_mislabeled, tie }
 
 fn section(north: Position, west: Position, record: Int) -> Survey {
   var survey = Survey()
@@ -78,7 +78,13 @@ test "an examiner who redoes each step gets the same positions" (
   w: u16,
   record: u16,
 ) {
-  plat = section(at(n, e), at(e, -Int(w)), Int(record) + 1).restore()
+  survey = section(at(n, e), at(e, -Int(w)), Int(record) + 1)
+  if is_mislabeled([(n, e), (-4010, -25), (55, 4021), (e, -Int(w))]) {
+    expect survey.restore() fails Problem { reason: :mislabeled, .. }
+    return
+  }
+
+  plat = survey.restore()
   var restored = List<Fraction>()
   for line in plat.report().lines() {
     (label, some(working)) = line.trim().cut_text("  ") else continue
