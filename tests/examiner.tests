@@ -112,6 +112,17 @@ fn Page.diagonal(edit self, latitude: Fraction, departure: Fraction) {
   check_length(answer, latitude, departure)
 }
 
+// The next line is a warning, if the line with this latitude and departure is over 5% from
+// `record`.
+fn Page.warning(edit self, name: Str, record: Fraction, latitude: Fraction, departure: Fraction) {
+  tolerance = record.over(Fraction(20))
+  is_long = compare_with_line(record.plus(tolerance), latitude, departure) < 0
+  is_short = compare_with_line(record.minus(tolerance), latitude, departure) > 0
+  if is_long or is_short {
+    expect @next() == ["Check: the measured {name} differs from the record by more than 5%."]
+  }
+}
+
 fn Page.single(
   edit self,
   start: Position,
@@ -127,7 +138,9 @@ fn Page.single(
   north = @sum("Latitude to corner", latitude, "×", ratio)
   east = @sum("Departure to corner", departure, "×", ratio)
   northing = @sum("Restored northing", start.northing, "+", north)
-  Position { northing, easting: @sum("Restored easting", start.easting, "+", east) }
+  easting = @sum("Restored easting", start.easting, "+", east)
+  @warning("length", record, latitude, departure)
+  Position { northing, easting }
 }
 
 fn Page.northing(edit self, south: Fraction, north: Fraction, cross: Cross) -> Fraction {
@@ -165,7 +178,16 @@ fn examine(survey: Survey, report: Str) -> Map<Text, Position> {
         west = page.control("West", cross.west, survey, placed).easting
         east = page.control("East", cross.east, survey, placed).easting
         northing = page.northing(south, north, cross)
-        Position { northing, easting: page.easting(west, east, cross) }
+        easting = page.easting(west, east, cross)
+        zero = Fraction(0)
+        page.warning(
+          "latitude",
+          cross.south.record.plus(cross.north.record),
+          north.minus(south),
+          zero,
+        )
+        page.warning("departure", cross.west.record.plus(cross.east.record), zero, east.minus(west))
+        Position { northing, easting }
       }
     }
 
