@@ -1,7 +1,6 @@
 # Notes
 
 ## Open questions
-- **Blunders in the record.** No limit is put on how far the measured distance may differ from the record. Giving 40 links for 40 chains puts a quarter corner 79 links from its control, and only the report's lengths show it. Should there be a tolerance, and what?
 - **Negative chains.** `chains(-40, 12)` adds its arguments, and is -39 ch 88 lk. In text the sign covers the whole length, so `parse_length("-40 ch 12 lk")` is 24 links less. Should `chains` do the same, or refuse mixed signs? Either would change what a caller gets today.
 - **Names that look alike.** "A" and "A " are different corners, but the report prints them alike, and a refusal doesn't quote the name. Should names be trimmed, refused or quoted?
 - **Record bearings.** The spec gives record distances and no bearings, so double proportion takes each record distance as running due north-south or east-west. Where a record line is off cardinal, the caller has to give its cardinal equivalent.
@@ -17,6 +16,7 @@
 7. The report shows the figures that were really used, so an examiner who works them by hand gets the same position.
 8. A sound survey, which needs fitting labels too, is restored in any valid order, and the reason given for a refusal is true.
 9. Of the 24 ways to label four controls, at most one is ever accepted. Controls are never relabeled for the caller.
+10. A corner is flagged exactly when a measured figure differs from its record length by more than a twentieth of that length, and a flag never moves or refuses a corner.
 
 ## Other rules
 - The first problem fails the whole survey, so there's never a partial plat. If there are several cycles, one is reported, with just the corners that are on it.
@@ -27,4 +27,5 @@
 - Overflow is reported if any figure of the working doesn't fit in lowest terms: the record length, the ratio, the measured latitude or departure, the offset or the position. So near the limit, swapping a single proportion's two controls can change whether it overflows, though never the position.
 - A double proportion's measured lengths are the latitude between its north and south controls, and the departure between its east and west ones.
 - The report rounds one figure: a single proportion's measured length, when that's irrational. It's given to the nearest hundredth of a link, is marked "about", and plays no part in placing the corner.
+- A flag isn't passed on. A corner that's controlled by a flagged one is judged by its own figures.
 - A length in text needs its unit: ch, chs, chain or chains, and lk, lks, link or links. Its numbers may have any number of digits.

@@ -35,6 +35,7 @@ Every length is a `Fraction` of links, at 100 to a chain. A position is a northi
 | `survey.add_lost(name, :double(Cross { north, south, east, west }))` | Adds a corner that has a control in each direction. |
 | `survey.restore()` | Returns a `Plat`, with every corner's `positions` and each lost corner's working in `restorations`. |
 | `survey.order_of_work()`, `survey.restore_in_order(names)` | The two halves of `restore`, for working in an order of your own. |
+| `plat.flagged()` | Returns the names of the corners that may hide a blunder, each once, in the order of work. |
 | `plat.report()` | Lists each corner's controls, record and measured lengths, ratios and arithmetic. |
 | `chains(40, 12)`, `parse_length("40 ch 12 1/2 lk")`, `format_length(links)` | Make, read and write lengths. `parse_length` also reads decimals, as in `79.96 ch`. For -40 ch 12 lk, write `chains(-40, -12)`. |
 | `Fraction(1, 3)` | Makes a fraction, which has `plus`, `minus`, `times`, `over`, `is_zero` and `is_less_than`. A denominator or a divisor of 0 panics. |
@@ -43,7 +44,11 @@ A survey that can't be restored fails with a `Problem`, which names the corner a
 
 A double proportion's labels *fit* if the measured latitude, from south to north, plus the measured departure, from west to east, is more than any other way of labeling the same four controls would make it. If they don't fit, and the corner has no other fault, it's refused as mislabeled. The comparison is exact, and never overflows.
 
-Other slips in the input aren't caught, such as a record distance in the wrong unit. What follows is proved of the labels and distances that you give, so check those in the report.
+A corner is *flagged* if a measured figure differs from its record length by more than a twentieth of that record length. A single proportion's figure is the true length between its controls, never the rounded one. A double proportion's latitude and departure are judged separately. The corner is still restored, and in the report its working ends with a line for each such figure, latitude first:
+
+    Check: the measured length differs from the record by more than 5%.
+
+Other slips in the input aren't caught. What follows is proved of the labels and distances that you give, so check those in the report.
 
 ## What's proved
 Whenever `restore` or `restore_in_order` returns a plat:
@@ -54,6 +59,7 @@ Whenever `restore` or `restore_in_order` returns a plat:
 - Each lost corner was restored once, after any of its controls that are lost.
 - Any other order that returns a plat gives the same positions, whatever order the corners were added in.
 - Each entry in `restorations` has the exact figures for its controls and record distances, and ends at its corner's position.
+- `plat.flagged()` has exactly the lost corners that the rule above flags, each once, in the order of work. It can't fail, and a flag plays no part in placing or refusing a corner.
 
 An order is *valid* if it has each lost corner once, after its lost controls, and nothing else. A survey is *sound* if, for each lost corner:
 - its controls are all in the survey, and none is named twice;
@@ -75,7 +81,7 @@ The proofs rely on the claims of Stet's `big` package and its standard library. 
 
 ## What's only tested
 - That `order_of_work` finds a valid order whenever there is one, and otherwise reports a true cycle. It uses Stet's `graph` package, and is compared with a plain recursion on every way for four corners to control each other, and on larger random surveys. `restore` checks the order on every call, so a bad one would cause a refusal and never a wrong position.
-- The text of the report. A test works random surveys from their reports, and checks each table of controls, each sum and each measured length.
+- The text of the report. A test works random surveys from their reports, and checks each table of controls, each sum, each measured length and each `Check:` line.
 - Reading and writing lengths, that a very long one is read or refused quickly, and the wording of each refusal.
 
 Random surveys are also compared with a model that shares nothing with the code or its claims. They have whole and fractional links, and corners that are scattered or on cardinal lines.

@@ -9,6 +9,7 @@ must only panic explicitly
 part proofs/corners
 
 import graph
+import ./flags { flagged_figures, is_flagged }
 import ./fraction
 import ./method as methods {
   extends, is_within_controls, obeys, only_one_position_obeys, restore_corner, stays_faulty,
@@ -216,8 +217,25 @@ fn Survey.method_if_ready(self, corner: Str, placed: Map<Text, Position>) -> Met
   method
 }
 
+// Returns the corners that have a measured figure more than 5% from its record length, in the order
+// of work. They're restored like any other, but may hide a blunder.
+pub fn Plat.flagged(self) -> List<Text> {
+  claim result == flagged_among(@restorations, @positions)
+
+  var corners = List<Text>()
+  for at, restored in @restorations {
+    invariant corners == flagged_among(@restorations[..at], @positions)
+
+    figures = flagged_figures(restored)
+    prove figures.is_empty() == not is_flagged(restored.method, @positions)
+    if not figures.is_empty() { corners.push(restored.corner) }
+  }
+
+  corners
+}
+
 // Lists each restored corner's controls, the record and measured lengths, the ratios and each step
-// of the arithmetic.
+// of the arithmetic, and a line for each figure that's flagged.
 pub fn Plat.report(self) -> Text { write_report(@restorations, @positions) }
 
 // The rest is for claims, and is never compiled.
@@ -317,4 +335,10 @@ pub spec fn Survey.is_worked_in(self, restorations: [Restoration]) -> Bool {
 pub spec fn follows(restorations: [Restoration], order: [Text]) -> Bool {
   restorations.size == order.size
     and every at, restored in restorations { restored.corner == order[at] }
+}
+
+pub spec fn flagged_among(restorations: [Restoration], positions: Map<Text, Position>) -> [Text] {
+  last = restorations.last() else return []
+  earlier = flagged_among(restorations[..restorations.size - 1], positions)
+  if is_flagged(last.method, positions) { earlier + [last.corner] } else { earlier }
 }

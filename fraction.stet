@@ -171,6 +171,18 @@ internal fn BigFraction.minus(self, other: BigFraction) -> BigFraction {
   BigFraction { top, bottom: @bottom.mul(other.bottom) }
 }
 
+internal fn BigFraction.squared(self) -> BigFraction {
+  claim result.value() == @value().squared()
+
+  BigFraction { top: @top.mul(@top), bottom: @bottom.mul(@bottom) }
+}
+
+internal fn BigFraction.times_int(self, factor: Int) -> BigFraction {
+  claim result.value() == @value().times(Rational { top: factor, bottom: 1 })
+
+  BigFraction { top: @top.mul_int(factor), bottom: @bottom }
+}
+
 internal fn BigFraction.abs(self) -> BigFraction {
   claim result.value() == @value().abs()
 
@@ -277,6 +289,8 @@ pub spec fn Rational.over(self, divisor: Rational) -> Rational {
 
   ratio_of(@top * divisor.bottom, @bottom * divisor.top)
 }
+
+pub spec fn Rational.squared(self) -> Rational { @times(self) }
 
 pub spec fn Rational.abs(self) -> Rational { Rational { top: max(@top, -@top), bottom: @bottom } }
 

@@ -1,6 +1,7 @@
 // Laws that compare several calls. This file is only here for its proofs.
 
-import ./corners { Cross, Position, Survey }
+import ./corners { Cross, Plat, Position, Restoration, Survey, flagged_among, follows }
+import ./flags { is_flagged }
 import ./method { only_one_labeling_is_sound, share_controls, share_labels }
 
 // Restoring the same corners in any valid order gives the same positions, whether the caller or the
@@ -71,6 +72,42 @@ pub proof fn only_one_labeling_is_accepted(
   } by {
     only_one_labeling_is_sound(cross, one, relabeled, other)
   }
+}
+
+// A plat's flagged corners are just the lost ones that the rule flags, each once, in the order of
+// work.
+pub proof fn flags_follow_the_rule(survey: Survey, order: [Text]) {
+  claim if survey.restore_in_order(order) returns plat {
+    plat.flagged() == flagged_by_rule(survey, order, plat.positions)
+  }
+
+  prove every plat: Plat {
+    if follows(plat.restorations, order) and survey.is_worked_in(plat.restorations) {
+      flagged_among(plat.restorations, plat.positions)
+        == flagged_by_rule(survey, order, plat.positions)
+    }
+  } by {
+    flagged_in_order(survey, order, plat.restorations, plat.positions)
+  }
+}
+
+proof fn flagged_in_order(
+  survey: Survey,
+  order: [Text],
+  restorations: [Restoration],
+  positions: Map<Text, Position>,
+) {
+  require follows(restorations, order)
+  require every restored in restorations { survey.lost.get(restored.corner) == restored.method }
+  claim flagged_among(restorations, positions) == flagged_by_rule(survey, order, positions)
+
+  if order.size > 0 {
+    flagged_in_order(survey, order[..order.size - 1], restorations[..order.size - 1], positions)
+  }
+}
+
+spec fn flagged_by_rule(survey: Survey, order: [Text], positions: Map<Text, Position>) -> [Text] {
+  order.filter(corner => survey.lost.get(corner) is some(method) and is_flagged(method, positions))
 }
 
 proof fn same_solutions(a: Survey, b: Survey, positions: Map<Text, Position>) {

@@ -1,6 +1,7 @@
 // Sets out the working of each restored corner, so that an examiner can check it by hand.
 
 import unicode
+import ./flags { flagged_figures }
 import ./fraction { Fraction }
 import ./length { format_diagonal, format_length, format_number }
 import ./method { Control, Position, Restoration }
@@ -22,6 +23,7 @@ pub fn write_report(restorations: [Restoration], positions: Map<Text, Position>)
     report.add("\n{unicode.format_table([[title]], [])}")
     report.add(indented_table(control_rows(restored, positions, lost)))
     report.add("\n{indented_table(working_rows(restored))}")
+    report.add(indented_table(check_rows(restored)))
   }
 
   report
@@ -99,6 +101,13 @@ fn working_rows(restored: Restoration) -> List<List<Text>> {
       restored_row("Restored easting", departure),
     ]
   }
+}
+
+// These are a table of their own, or they'd widen the working's first column.
+fn check_rows(restored: Restoration) -> List<List<Text>> {
+  flagged_figures(restored).map(figure => {
+    ["Check: the measured {figure.name} differs from the record by more than 5%."]
+  })
 }
 
 fn record_row(label: Str, working: Proportion, from: Control, to: Control) -> List<Text> {

@@ -207,6 +207,11 @@ test "an examiner who works a random survey from its report gets the plat's posi
     report = plat.report()
     expect examine(survey, report) == plat.positions
 
+    sections = report.split_text(" proportion\n").list()[1..]
+    for at, corner in survey.order_of_work() {
+      expect plat.flagged().count(name => name == corner) == Int(sections[at].contains("Check:"))
+    }
+
     for line in report.lines() {
       if line.contains("  restored  ") { restored_controls.add(line.trim().cut(' ').0) }
     }

@@ -2,6 +2,7 @@
 
 import arrays
 import corners { Cross, Fraction, Plat, Position, Survey }
+import corners/length { parse_length }
 import ../helpers { at, tie }
 
 // Q is on the line from A, at the origin, to B.
@@ -34,10 +35,79 @@ fn check_line(figure: Str) -> Text {
   "   Check: the measured {figure} differs from the record by more than 5%.\n"
 }
 
+fn has_warning(plat: Plat) -> Bool { plat.report().contains("Check:") }
+
 test "40 links given for 40 chains is proportioned, with a warning" {
   plat = line(at(8000, 0), 40, 4000).restore()
   expect plat.positions["Q"] == Position { northing: Fraction(8000, 101), easting: Fraction(0) }
   expect plat.report().ends_with("0 + 0 = 0\n{check_line("length")}")
+  expect plat.flagged() == ["Q"]
+}
+
+test "a length that's exactly 5% from the record isn't flagged" {
+  plat =
+    line(each(at(8400, 0), at(7600, 0), at(5040, 6720), at(-4560, -6080)), 4000, 4000).restore()
+  expect plat.flagged().is_empty() and not has_warning(plat)
+}
+
+test "a length that's any further from the record is flagged" {
+  plat = line(each(at(8401, 0), at(7599, 0), at(8400, 1), at(0, -7599)), 4000, 4000).restore()
+  expect plat.flagged() == ["Q"] and plat.report().ends_with(check_line("length"))
+}
+
+test "the true length is judged, and not the rounded one" {
+  plat = line(at(8400, 1), 4000, 4000).restore()
+  expect plat.report().contains("= about 84 ch 0.00 lk\n") and plat.flagged() == ["Q"]
+}
+
+const forty_chains = [4000, 4000, 4000, 4000]
+
+test "a double proportion that's at most 5% from the record isn't flagged" {
+  measured = each(forty_chains, [4400, 4000, 4000, 3600], [4000, 3600, 4400, 4000])
+  plat = cross(measured, forty_chains).restore()
+  expect plat.flagged().is_empty() and not has_warning(plat)
+}
+
+test "a near control isn't flagged" {
+  var survey = Survey()
+  survey.add_found("N", at(100, 0))
+  survey.add_found("S", at(-4000, 0))
+  survey.add_found("E", at(200, 4200))
+  survey.add_found("W", at(200, -3800))
+  survey.add_lost("X", cross(forty_chains, [100, 4000, 4000, 4000]).lost["X"])
+  expect survey.restore().flagged().is_empty()
+}
+
+test "a double proportion's latitude and departure are judged separately" {
+  plat = cross([4000, 4000, 4500, 4000], forty_chains).restore()
+  expect plat.positions["X"] == at(0, 250) and plat.flagged() == ["X"]
+  expect plat.report().ends_with("= 250\n{check_line("departure")}")
+  expect not plat.report().contains(check_line("latitude"))
+
+  report = cross([3599, 4000, 4000, 4000], forty_chains).restore().report()
+  expect report.ends_with("= 0\n{check_line("latitude")}")
+}
+
+test "a corner with two figures out is named once, and its latitude comes first" {
+  plat = cross([3000, 4000, 4500, 4000], forty_chains).restore()
+  expect plat.flagged() == ["X"]
+  expect plat.report().ends_with("= 250\n{check_line("latitude")}{check_line("departure")}")
+}
+
+test "flagged corners are in the order of work" {
+  var survey = line(at(8000, 0), 4000, 4000)
+  survey.add_lost("waits", :single(tie("Z", 1), tie("B", 1)))
+  survey.add_lost("Z", :single(tie("A", 1), tie("B", 1)))
+  survey.add_lost("M", :single(tie("A", 1), tie("Q", 1)))
+  expect survey.restore().flagged() == ["Z", "waits", "M"]
+  expect survey.restore_in_order(["Q", "M", "Z", "waits"]).flagged() == ["M", "Z", "waits"]
+}
+
+test "a flag is exact, though its squares need more than 128 bits" {
+  tiny = parse_length("1/1{"0".repeat(37)} lk")
+  (easting, is_flagged) = each((tiny, true), (Fraction(0), false))
+  plat = line(Position { northing: Fraction(8400), easting }, 4000, 4000).restore()
+  expect plat.flagged().has("Q") == is_flagged and has_warning(plat) == is_flagged
 }
 
 // The harm is a monument that's set, with no warning, far from where the record puts it. So these
@@ -51,8 +121,6 @@ fn is_near_record(corner: Position, control: Position, record: Int) -> Bool {
   not square.is_less_than(squared(Fraction(19 * record, 20)))
     and not squared(Fraction(21 * record, 20)).is_less_than(square)
 }
-
-fn has_warning(plat: Plat) -> Bool { plat.report().contains("Check:") }
 
 // Lengths this close together are within 5% of each other about half of the time.
 type Links = Int where 3600 <= it <= 4400
