@@ -6,6 +6,11 @@ test "a chain is 100 links" {
   expect "{chains(Int.max_value(), Int.max_value())}" == "931560575722332356507"
 }
 
+test "the links of negative chains count away from zero" {
+  expect chains(-40, 12) == Fraction(-4012) and chains(-40, -12) == Fraction(-4012)
+  expect chains(0, -12) == Fraction(-12) and chains(40, -12) == Fraction(3988)
+}
+
 test "lengths are read exactly" {
   expect parse_length("79.96 ch") == Fraction(7996)
   expect parse_length(" 40 chs  12.5 lks ") == Fraction(8025, 2)
