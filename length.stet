@@ -9,7 +9,8 @@ const links_per_chain = 100
 
 // Returns the number of links in so many chains and links, so `chains(40, 12)` is 4012.
 pub fn chains(chains: Int, links: Int = 0) -> Fraction {
-  claim result.value().equals(Rational { top: chains * 100 + links, bottom: 1 })
+  spec exact = if chains < 0 { -(-chains * 100 + max(links, -links)) } else { chains * 100 + links }
+  claim result.value().equals(Rational { top: exact, bottom: 1 })
 
   total = Integer.from_int(chains).mul_int(links_per_chain).add_int(links)
   Fraction.from_big(total, Integer.from_int(1)) catch _ { panic("the total has at most 71 bits") }

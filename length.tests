@@ -11,6 +11,16 @@ test "the links of negative chains count away from zero" {
   expect chains(0, -12) == Fraction(-12) and chains(40, -12) == Fraction(3988)
 }
 
+test "chains and links mean the same as numbers and in text" (ch: Int, lk: Int) {
+  written = parse_length("{ch} ch {"{lk}".trim_prefix("-")} lk")
+  if ch < 0 or lk >= 0 {
+    expect chains(ch, lk) == written
+  } else {
+    // Text has no way to take links off.
+    expect chains(ch, lk) == parse_length("{ch} ch").plus(Fraction(lk))
+  }
+}
+
 test "lengths are read exactly" {
   expect parse_length("79.96 ch") == Fraction(7996)
   expect parse_length(" 40 chs  12.5 lks ") == Fraction(8025, 2)
