@@ -1,7 +1,6 @@
 # Notes
 
 ## Open questions
-- **Negative chains.** `chains(-40, 12)` adds its arguments, and is -39 ch 88 lk. In text the sign covers the whole length, so `parse_length("-40 ch 12 lk")` is 24 links less. Should `chains` do the same, or refuse mixed signs? Either would change what a caller gets today.
 - **Names that look alike.** "A" and "A " are different corners, but the report prints them alike, and a refusal doesn't quote the name. Should names be trimmed, refused or quoted?
 - **Record bearings.** The spec gives record distances and no bearings, so double proportion takes each record distance as running due north-south or east-west. Where a record line is off cardinal, the caller has to give its cardinal equivalent.
 - **Curvature.** Positions are on a plane, and single proportion puts a corner on the straight line between its controls. No offset to a latitudinal curve is applied.

@@ -37,7 +37,7 @@ Every length is a `Fraction` of links, at 100 to a chain. A position is a northi
 | `survey.order_of_work()`, `survey.restore_in_order(names)` | The two halves of `restore`, for working in an order of your own. |
 | `plat.flagged()` | Returns the names of the corners that may hide a blunder, each once, in the order of work. |
 | `plat.report()` | Lists each corner's controls, record and measured lengths, ratios and arithmetic. |
-| `chains(40, 12)`, `parse_length("40 ch 12 1/2 lk")`, `format_length(links)` | Make, read and write lengths. `parse_length` also reads decimals, as in `79.96 ch`. For -40 ch 12 lk, write `chains(-40, -12)`. |
+| `chains(40, 12)`, `parse_length("40 ch 12 1/2 lk")`, `format_length(links)` | Make, read and write lengths. `parse_length` also reads decimals, as in `79.96 ch`. If the chains are negative, the links count away from zero, so `chains(-40, 12)` and `chains(-40, -12)` are both -40 ch 12 lk. Otherwise they're added, so `chains(40, -12)` is 39 ch 88 lk. |
 | `Fraction(1, 3)` | Makes a fraction, which has `plus`, `minus`, `times`, `over`, `is_zero` and `is_less_than`. A denominator or a divisor of 0 panics. |
 
 A survey that can't be restored fails with a `Problem`, which names the corner and the reason: a cycle, a missing or repeated control, a record distance that isn't positive, a single proportion's controls that coincide, opposite controls that are the wrong way round, controls that seem to be mislabeled, or a fraction whose numerator or denominator needs more than 128 bits.
@@ -75,7 +75,7 @@ Then:
 - `restore` never returns a plat for a survey that isn't sound. If `order_of_work` gives it a valid order, it restores every sound survey and refuses only for a true reason. That the order is valid is only tested.
 - Adding a corner is refused exactly when its name is taken, and changes no other corner.
 
-Arithmetic on fractions is proved to be exact, and to report an overflow only when no 128-bit fraction has the answer's value.
+Arithmetic on fractions is proved to be exact, and to report an overflow only when no 128-bit fraction has the answer's value. `chains` is proved to give the number of links described above.
 
 The proofs rely on the claims of Stet's `big` package and its standard library. They're about calls that end without a panic, so they don't cover running out of memory, or the few explicit panics that mark cases that should be impossible.
 

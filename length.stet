@@ -7,12 +7,14 @@ import ./fraction { Fraction, Overflow, Rational }
 
 const links_per_chain = 100
 
-// Returns the number of links in so many chains and links, so `chains(40, 12)` is 4012.
+// Returns the number of links in so many chains and links, so `chains(40, 12)` is 4012. If the
+// chains are negative, the links count away from zero whichever sign they have.
 pub fn chains(chains: Int, links: Int = 0) -> Fraction {
   spec exact = if chains < 0 { -(-chains * 100 + max(links, -links)) } else { chains * 100 + links }
   claim result.value().equals(Rational { top: exact, bottom: 1 })
 
-  total = Integer.from_int(chains).mul_int(links_per_chain).add_int(links)
+  (whole, rest) = (Integer.from_int(chains).mul_int(links_per_chain), Integer.from_int(links))
+  total = if chains < 0 { whole.sub(rest.abs()) } else { whole.add(rest) }
   Fraction.from_big(total, Integer.from_int(1)) catch _ { panic("the total has at most 71 bits") }
 }
 

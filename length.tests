@@ -4,6 +4,7 @@ import tasks
 test "a chain is 100 links" {
   expect chains(40, 12) == Fraction(4012) and chains(80) == Fraction(8000)
   expect "{chains(Int.max_value(), Int.max_value())}" == "931560575722332356507"
+  expect "{chains(Int.min_value(), Int.min_value())}" == "-931560575722332356608"
 }
 
 test "the links of negative chains count away from zero" {
