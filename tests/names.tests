@@ -1,6 +1,7 @@
 // A name that's empty, or has white space at either end, is printed in quotes.
 
-import corners { Survey }
+import corners { Cross, Problem, Reason, Survey }
+import unicode
 import ../helpers { at, tie }
 
 test "a stray space shows in a refusal, and in the report" {
@@ -18,4 +19,57 @@ test "a stray space shows in a refusal, and in the report" {
        From     B       found   8000      0        40 ch
        To       "A "    found   0         0        40 ch
     """)
+}
+
+// Every place where a name is printed: each refusal, and each title and row of the report.
+fn texts_with(name: Str) -> List<Text> {
+  reasons: List<Reason> = [
+    :duplicate,
+    :unknown_control(name),
+    :repeated_control(name),
+    :record_not_positive(name),
+    :cycle([name, "other", name]),
+    :before_its_control(name),
+  ]
+
+  var texts = reasons.map(reason => "{Problem { corner: name, reason }}")
+  for role in 0..8 {
+    var names: List<Text> = ["[N]", "[S]", "[E]", "[W]", "[from]", "[to]", "[double]", "[single]"]
+    names[role] = name
+
+    var survey = Survey()
+    for index, position in [at(9, 0), at(-9, 0), at(0, 9), at(0, -9), at(1, 1), at(2, 2)] {
+      survey.add_found(names[index], position)
+    }
+
+    [north, south, east, west, from, to] =
+      names[..6].map(each => tie(each, 9)) else panic("there are six")
+    survey.add_lost(names[6], :double(Cross { north, south, east, west }))
+    survey.add_lost(names[7], :single(from, to))
+    texts.push(survey.restore().report())
+  }
+
+  texts
+}
+
+// The name is printed as `shown`, wherever a plain name of that width would be.
+fn expect_shown_as(name: Str, shown: Str) {
+  plain = "@".repeat(unicode.display_width(shown))
+  expect texts_with(name) == texts_with(plain).map(text => text.replace(plain, shown))
+}
+
+test "a name is quoted everywhere if it's empty or has white space at an end, and only then" {
+  (before, after) = (each("", " ", "\u{a0}", "\u{3000}"), each("", " ", "  ", "\u{2003}"))
+  middle = each("", "A", "1/4  cor", "é", `"A"`)
+  name = "{before}{middle}{after}"
+  is_plain = before == "" and after == "" and middle != ""
+  expect_shown_as(name, if is_plain { name } else { "\"{name}\"" })
+}
+
+test "a tab or a line break at an end is quoted too, though the report replaces it" {
+  space = each("\t", "\n", "\r", "\u{b}", "\u{85}")
+  (name, replaced) = each(("A{space}", "A\u{fffd}"), ("{space}A", "\u{fffd}A"))
+  texts = texts_with(name)
+  expect texts[0].starts_with("corner \"{name}\": ")
+  expect texts[6..].all(report => report.contains(" \"{replaced}\""))
 }
