@@ -1,7 +1,6 @@
 # Notes
 
 ## Open questions
-- **Names that look alike.** "A" and "A " are different corners, but the report prints them alike, and a refusal doesn't quote the name. Should names be trimmed, refused or quoted?
 - **Record bearings.** The spec gives record distances and no bearings, so double proportion takes each record distance as running due north-south or east-west. Where a record line is off cardinal, the caller has to give its cardinal equivalent.
 - **Curvature.** Positions are on a plane, and single proportion puts a corner on the straight line between its controls. No offset to a latitudinal curve is applied.
 
@@ -22,6 +21,7 @@
 - A corner that controls itself is a cycle, and so are two lost corners on one line that control each other. Tie each of those to the found corners, with the record distances added up.
 - If an order of work leaves out a lost control, the problem names the first corner that needs it, as if the control came later.
 - Names are compared exactly as they're spelled, and each can be added once. In the report, a line break or other control character in a name becomes U+FFFD.
+- The white space that puts a name in quotes is any of Unicode's, such as a tab, a line break or a no-break space. Nothing inside the quotes is escaped.
 - Lost corners are restored in the order that they were added, except that a corner's lost controls go before it.
 - Overflow is reported if any figure of the working doesn't fit in lowest terms: the record length, the ratio, the measured latitude or departure, the offset or the position. So near the limit, swapping a single proportion's two controls can change whether it overflows, though never the position.
 - A double proportion's measured lengths are the latitude between its north and south controls, and the departure between its east and west ones.

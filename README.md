@@ -42,6 +42,8 @@ Every length is a `Fraction` of links, at 100 to a chain. A position is a northi
 
 A survey that can't be restored fails with a `Problem`, which names the corner and the reason: a cycle, a missing or repeated control, a record distance that isn't positive, a single proportion's controls that coincide, opposite controls that are the wrong way round, controls that seem to be mislabeled, or a fraction whose numerator or denominator needs more than 128 bits.
 
+Names are exact, and are never trimmed. In the report and in a refusal's text, a name is put in double quotes if it's empty, or begins or ends with white space.
+
 A double proportion's labels *fit* if the measured latitude, from south to north, plus the measured departure, from west to east, is more than any other way of labeling the same four controls would make it. If they don't fit, and the corner has no other fault, it's refused as mislabeled. The comparison is exact, and never overflows.
 
 A corner is *flagged* if a measured figure differs from its record length by more than a twentieth of that record length. A single proportion's figure is the true length between its controls, never the rounded one. A double proportion's latitude and departure are judged separately. The corner is still restored, and in the report its working ends with a line for each such figure, latitude first:
@@ -82,6 +84,6 @@ The proofs rely on the claims of Stet's `big` package and its standard library. 
 ## What's only tested
 - That `order_of_work` finds a valid order whenever there is one, and otherwise reports a true cycle. It uses Stet's `graph` package, and is compared with a plain recursion on every way for four corners to control each other, and on larger random surveys. `restore` checks the order on every call, so a bad one would cause a refusal and never a wrong position.
 - The text of the report. A test works random surveys from their reports, and checks each table of controls, each sum, each measured length and each `Check:` line.
-- Reading and writing lengths, that a very long one is read or refused quickly, and the wording of each refusal.
+- Reading and writing lengths, that a very long one is read or refused quickly, the wording of each refusal, and the quoting of names.
 
 Random surveys are also compared with a model that shares nothing with the code or its claims. They have whole and fractional links, and corners that are scattered or on cardinal lines.

@@ -1,6 +1,7 @@
 // Why a survey is refused.
 
 import ./fraction { Overflow }
+import ./name { format_name }
 
 pub data Problem { corner: Text, reason: Reason }
 
@@ -29,22 +30,26 @@ Problem is Shown {
   fn text(self) -> Text {
     detail = match @reason {
       :duplicate => "the survey already has a corner of that name"
-      :unknown_control(control) => "its control {control} is neither found nor lost"
-      :repeated_control(control) => "it has {control} as a control twice"
-      :record_not_positive(control) => "its record distance to {control} isn't more than 0"
+      :unknown_control(control) => "its control {format_name(control)} is neither found nor lost"
+      :repeated_control(control) => "it has {format_name(control)} as a control twice"
+      :record_not_positive(control) =>
+        "its record distance to {format_name(control)} isn't more than 0"
       :controls_coincide => "its two controls are at the same position"
       :north_is_not_north => "its north control isn't north of its south control"
       :east_is_not_east => "its east control isn't east of its west control"
       :mislabeled => "its controls seem to be mislabeled"
       :overflow => "{Overflow {}}"
-      :cycle(corners) => "its controls form a cycle: {corners.join(" needs ")} needs {@corner}"
+      :cycle(corners) => {
+        names = corners.map(corner => format_name(corner))
+        "its controls form a cycle: {names.join(" needs ")} needs {format_name(@corner)}"
+      }
       :not_lost => "it's in the order of work, but isn't a lost corner"
       :ordered_twice => "it's in the order of work twice"
       :left_out => "it's lost, but isn't in the order of work"
       :before_its_control(control) =>
-        "its control {control} doesn't come before it in the order of work"
+        "its control {format_name(control)} doesn't come before it in the order of work"
     }
 
-    "corner {@corner}: {detail}"
+    "corner {format_name(@corner)}: {detail}"
   }
 }

@@ -5,6 +5,7 @@ import ./flags { flagged_figures }
 import ./fraction { Fraction }
 import ./length { format_diagonal, format_length, format_number }
 import ./method { Control, Position, Restoration }
+import ./name { format_name }
 import ./proportion { Proportion }
 
 const preamble = """
@@ -19,7 +20,7 @@ pub fn write_report(restorations: [Restoration], positions: Map<Text, Position>)
   var report: Text = preamble
   for at, restored in restorations {
     // Names only go in tables, which replace any character that could forge a line of the report.
-    title = "{at + 1}. {restored.corner}, by {method_name(restored)} proportion"
+    title = "{at + 1}. {format_name(restored.corner)}, by {method_name(restored)} proportion"
     report.add("\n{unicode.format_table([[title]], [])}")
     report.add(indented_table(control_rows(restored, positions, lost)))
     report.add("\n{indented_table(working_rows(restored))}")
@@ -63,7 +64,7 @@ fn control_rows(
     status = if lost.has(corner) { "restored" } else { "found" }
     rows.push([
       role,
-      corner,
+      format_name(corner),
       status,
       format_number(northing),
       format_number(easting),
