@@ -62,6 +62,7 @@ Whenever `restore` or `restore_in_order` returns a plat:
 - Any other order that returns a plat gives the same positions, whatever order the corners were added in.
 - Each entry in `restorations` has the exact figures for its controls and record distances, and ends at its corner's position.
 - `plat.flagged()` has exactly the lost corners that the rule above flags, each once, in the order of work. It can't fail, and a flag plays no part in placing or refusing a corner.
+- A corner that isn't flagged is within 5% of its record distance from each of its controls. For a double proportion, that's measured along the control's own axis.
 
 An order is *valid* if it has each lost corner once, after its lost controls, and nothing else. A survey is *sound* if, for each lost corner:
 - its controls are all in the survey, and none is named twice;

@@ -89,7 +89,7 @@ pub fn Survey.restore(self) -> Plat fails Problem {
     @is_sound() and @is_valid_order(result.restorations.map(each => each.corner))
   }
 
-  claim if succeeds { @is_solved_by(result.positions) }
+  claim if succeeds { @is_soundly_solved_by(result.positions) }
   claim if succeeds { @has_no_solution_but(result.positions) }
   claim if succeeds { @keeps_corners_within_controls(result.positions) }
   claim if succeeds { @is_worked_in(result.restorations) }

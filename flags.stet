@@ -3,9 +3,9 @@
 
 part proofs/flags
 
-import ./fraction { Rational }
-import ./method { Method, Position, Restoration }
-import ./proportion { Proportion }
+import ./fraction { Fraction, Rational }
+import ./method { Cross, Method, Position, Restoration, obeys }
+import ./proportion { Proportion, RecordDistance, divides, mean_divides }
 
 // A single proportion is judged by its length, and a double one by the other two.
 pub type Figure = length | latitude | departure
@@ -94,6 +94,36 @@ pub spec fn is_flagged_for(figure: Figure, method: Method, known: Map<Text, Posi
         )
     }
   }
+}
+
+// What a missing flag has to mean to whoever sets the monument: it's within a twentieth of its
+// record distance from each control. A double proportion's distances run along their own axes.
+pub spec fn is_near_record(point: Position, method: Method, known: Map<Text, Position>) -> Bool {
+  opaque
+
+  match method {
+    :single(from, to) => known.get(from.corner) is some(start)
+      and known.get(to.corner) is some(end)
+      and is_near_line(start, point, from.record)
+      and is_near_line(point, end, to.record)
+    :double(Cross { north, south, east, west }) => known.get(north.corner) is some(n)
+      and known.get(south.corner) is some(s)
+      and known.get(east.corner) is some(e)
+      and known.get(west.corner) is some(w)
+      and is_near(s.northing, point.northing, south.record)
+      and is_near(point.northing, n.northing, north.record)
+      and is_near(w.easting, point.easting, west.record)
+      and is_near(point.easting, e.easting, east.record)
+  }
+}
+
+spec fn is_near(start: Fraction, end: Fraction, record: Fraction) -> Bool {
+  not differs(end.value().minus(start.value()), record.value())
+}
+
+spec fn is_near_line(start: Position, end: Position, record: Fraction) -> Bool {
+  latitude = end.northing.value().minus(start.northing.value())
+  not length_differs(latitude, end.easting.value().minus(start.easting.value()), record.value())
 }
 
 spec fn twentieths(count: Int, record: Rational) -> Rational {

@@ -1,7 +1,7 @@
 // Laws that compare several calls. This file is only here for its proofs.
 
 import ./corners { Cross, Plat, Position, Restoration, Survey, flagged_among, follows }
-import ./flags { is_flagged }
+import ./flags { is_flagged, is_near_record, unflagged_is_near }
 import ./method { only_one_labeling_is_sound, share_controls, share_labels }
 
 // Restoring the same corners in any valid order gives the same positions, whether the caller or the
@@ -61,6 +61,12 @@ pub proof fn only_one_labeling_is_accepted(
     }
   }
 
+  claim if a.restore() returns one and b.restore() returns other {
+    if share_controls(cross, one.positions, relabeled, other.positions) {
+      share_labels(cross, relabeled)
+    }
+  }
+
   prove every one: Map<Text, Position> {
     every other: Map<Text, Position> {
       if a.is_soundly_solved_by(one)
@@ -88,6 +94,16 @@ pub proof fn flags_follow_the_rule(survey: Survey, order: [Text]) {
     }
   } by {
     flagged_in_order(survey, order, plat.restorations, plat.positions)
+  }
+}
+
+// No corner is put far from where the record has it, unless the rule flags it.
+pub proof fn no_blunder_goes_unflagged(survey: Survey, positions: Map<Text, Position>) {
+  require survey.is_solved_by(positions)
+  claim every corner, method in survey.lost {
+    is_flagged(method, positions) or is_near_record(positions[corner], method, positions)
+  } by {
+    if not is_flagged(method, positions) { unflagged_is_near(positions[corner], method, positions) }
   }
 }
 

@@ -33,7 +33,7 @@ proof fn over_equals(a: Rational, b: Rational, same_b: Rational) {
 }
 
 // (start * second + end * first) / (first + second), with nothing in it that cancels.
-spec fn weighted_mean(
+pub spec fn weighted_mean(
   start: Rational,
   end: Rational,
   first: Rational,
@@ -61,7 +61,7 @@ proof fn only_the_mean_divides(
   mean_divides(point.value(), start.value(), end.value(), first.value(), second.value())
 }
 
-proof fn mean_divides(
+pub proof fn mean_divides(
   point: Rational,
   start: Rational,
   end: Rational,
