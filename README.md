@@ -50,7 +50,17 @@ A corner is *flagged* if a measured figure differs from its record length by mor
 
     Check: the measured length differs from the record by more than 5%.
 
-Other slips in the input aren't caught. What follows is proved of the labels and distances that you give, so check those in the report.
+## Limits
+- Record distances are taken as cardinal. A double proportion takes each as running due north-south or east-west, so where a record line is off cardinal, give its cardinal equivalent.
+- Positions are on a plane, with no correction for curvature. A single proportion puts its corner on the straight line between its controls.
+- Near 128 bits, the order of a single proportion's two controls may decide whether it overflows. It never changes the position.
+
+These slips still pass unnoticed. What's proved is about the names, labels and distances that you give, so check those in the report.
+- A blunder that leaves the measured figure within 5% of the record length. That allows 4 chains in 80, or 1 link for 1 chain when the other record distance is 40 chains.
+- Record distances that are wrong but have the right sum, such as 20 and 60 chains given the wrong way round.
+- The wrong corner as a control, or a wrong position for one, if the figures and the labels still fit. A single proportion's direction isn't checked.
+- Wrong labels on controls that lie so far off cardinal that those labels fit best. The right ones are then refused.
+- Names that look alike for another reason than white space at an end, such as O for 0 or a zero-width character.
 
 ## What's proved
 Whenever `restore` or `restore_in_order` returns a plat:

@@ -153,3 +153,8 @@ test "a double proportion is near its record distances, or else has a warning" (
     and is_near_record(on_parallel, plat.positions["W"], records[3])
   expect is_near == not has_warning(plat)
 }
+
+test "the blunders that README.md says pass unnoticed do" {
+  (to_b, from_a, from_b) = each((8400, 4000, 4000), (4100, 1, 4000), (-8000, 6000, 2000))
+  expect line(at(to_b, 0), from_a, from_b).restore().flagged().is_empty()
+}
