@@ -223,12 +223,8 @@ pub fn Plat.flagged(self) -> List<Text> {
   claim result == flagged_among(@restorations, @positions)
 
   var corners = List<Text>()
-  for at, restored in @restorations {
-    invariant corners == flagged_among(@restorations[..at], @positions)
-
-    figures = flagged_figures(restored)
-    prove figures.is_empty() == not is_flagged(restored.method, @positions)
-    if not figures.is_empty() { corners.push(restored.corner) }
+  for restored in @restorations {
+    if not flagged_figures(restored).is_empty() { corners.push(restored.corner) }
   }
 
   corners

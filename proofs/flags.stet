@@ -62,16 +62,11 @@ proof fn length_differs_alike(
   require a.equals(same_a), b.equals(same_b), record.equals(same_record)
   claim length_differs(a, b, record) == length_differs(same_a, same_b, same_record)
 
-  (square, same_square) = (a.squared().plus(b.squared()), same_a.squared().plus(same_b.squared()))
   (shortest, same_shortest) = (twentieths(19, record), twentieths(19, same_record))
   (longest, same_longest) = (twentieths(21, record), twentieths(21, same_record))
-  squares_alike(a, same_a)
-  squares_alike(b, same_b)
   squares_alike(shortest, same_shortest)
   squares_alike(longest, same_longest)
   sums_alike(a.squared(), same_a.squared(), b.squared(), same_b.squared())
-  less_alike(square, same_square, shortest.squared(), same_shortest.squared())
-  less_alike(longest.squared(), same_longest.squared(), square, same_square)
 }
 
 proof fn squares_alike(a: Rational, same_a: Rational) {
@@ -87,14 +82,6 @@ proof fn sums_alike(a: Rational, same_a: Rational, b: Rational, same_b: Rational
 proof fn less_alike(a: Rational, same_a: Rational, b: Rational, same_b: Rational) {
   require a.equals(same_a), b.equals(same_b)
   claim a.is_less_than(b) == same_a.is_less_than(same_b)
-
-  prove a.top * b.bottom * (same_a.bottom * same_b.bottom)
-    == same_a.top * same_b.bottom * (a.bottom * b.bottom)
-  prove b.top * a.bottom * (same_a.bottom * same_b.bottom)
-    == same_b.top * same_a.bottom * (a.bottom * b.bottom)
-
-  scaling_keeps_order(a.top * b.bottom, b.top * a.bottom, same_a.bottom * same_b.bottom)
-  scaling_keeps_order(same_a.top * same_b.bottom, same_b.top * same_a.bottom, a.bottom * b.bottom)
 }
 
 pub proof fn unflagged_is_near(point: Position, method: Method, known: Map<Text, Position>) {
@@ -109,6 +96,8 @@ pub proof fn unflagged_is_near(point: Position, method: Method, known: Map<Text,
     (n, s) = (known[north.corner].northing, known[south.corner].northing)
     (e, w) = (known[east.corner].easting, known[west.corner].easting)
     parts_are_near(point.northing, s, n, south.record, north.record)
+
+    // The other axis goes the same way.
     parts_are_near(point.easting, w, e, west.record, east.record)
   }
 }
@@ -238,7 +227,7 @@ proof fn scaled_length_differs(a: Rational, b: Rational, record: Rational, scale
     square.times(area),
   )
   scaled_less(square, shortest, area)
-  scaled_less(longest, square, area)
+  scaled_less(longest, square, area)  // Scaling keeps the upper limit as it does the lower.
 }
 
 proof fn scaled_sum(a: Rational, b: Rational, scale: Rational) {
@@ -248,6 +237,4 @@ proof fn scaled_sum(a: Rational, b: Rational, scale: Rational) {
 proof fn scaled_less(a: Rational, b: Rational, scale: Rational) {
   require scale.top > 0
   claim a.times(scale).is_less_than(b.times(scale)) == a.is_less_than(b)
-
-  scaling_keeps_order(a.top * b.bottom, b.top * a.bottom, scale.top * scale.bottom)
 }

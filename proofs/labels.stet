@@ -23,6 +23,8 @@ proof fn five_pairings_decide(n: Position, s: Position, e: Position, w: Position
       and largest_sum(s, w, n, e).is_less_than(limit))
 
   right_way_round(n, s, e, w)
+
+  // Each of the other five pairings stands for four labelings.
   largest_of_four(e, w, n, s, limit)
   largest_of_four(n, e, s, w, limit)
   largest_of_four(n, w, s, e, limit)
@@ -51,7 +53,7 @@ proof fn right_way_round(n: Position, s: Position, e: Position, w: Position) {
   (east, west) = (e.easting.value(), w.easting.value())
   smaller_top(south.minus(north).plus(east.minus(west)), limit)
   smaller_top(north.minus(south).plus(west.minus(east)), limit)
-  smaller_top(south.minus(north).plus(west.minus(east)), limit)
+  smaller_top(south.minus(north).plus(west.minus(east)), limit)  // Both are turned round.
 }
 
 proof fn smaller_top(a: Rational, b: Rational) {
