@@ -16,7 +16,7 @@ pub fn labelings() -> List<[Int; 4]> {
 }
 
 // Tries every other labeling of the (northing, easting) of a north, south, east and west control.
-pub fn is_mislabeled(controls: [(Int, Int); 4]) -> Bool {
+pub fn is_mislabeled(controls: [(Int, Int)]) -> Bool {
   sums = labelings().map(([n, s, e, w]) => {
     (controls[n].0 - controls[s].0) + (controls[e].1 - controls[w].1)
   })

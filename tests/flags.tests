@@ -1,6 +1,5 @@
 // A corner whose measurements are far from the record is restored, and flagged.
 
-import arrays
 import corners { Cross, Fraction, Plat, Position, Survey }
 import corners/length { parse_length }
 import ../helpers { at, tie }
@@ -15,7 +14,7 @@ fn line(b: Position, from_a: Int, from_b: Int) -> Survey {
 }
 
 // X has controls due north, south, east and west of the origin, at these distances.
-fn cross(measured: [Int; 4], records: [Int; 4]) -> Survey {
+fn cross(measured: [Int], records: [Int]) -> Survey {
   var survey = Survey()
   survey.add_found("N", at(measured[0], 0))
   survey.add_found("S", at(-measured[1], 0))
@@ -142,8 +141,7 @@ test "a double proportion is near its record distances, or else has a warning" (
   measured: [Links; 4],
   records: [Links; 4],
 ) {
-  plat = cross(arrays.map(measured, links => Int(links)), arrays.map(records, links => Int(links)))
-    .restore()
+  plat = cross(measured.map(links => Int(links)), records.map(links => Int(links))).restore()
   corner = plat.positions["X"]
   (on_meridian, on_parallel) =
     (Position { ..corner, easting: Fraction(0) }, Position { ..corner, northing: Fraction(0) })

@@ -1,12 +1,11 @@
 // A double proportion whose controls have the wrong labels has to be refused.
 
-import arrays
 import corners { Control, Cross, Position, Problem, Survey }
 import corners/length { parse_length }
 import ../helpers { at, is_mislabeled, labelings, tie }
 
 // The found corners N, S, E and W are at these positions, and the lost corner X is tied to them.
-fn survey_of(positions: [Position; 4], cross: Cross) -> Survey {
+fn survey_of(positions: [Position], cross: Cross) -> Survey {
   var survey = Survey()
   for index, name in ["N", "S", "E", "W"] { survey.add_found(name, positions[index]) }
   survey.add_lost("X", :double(cross))
@@ -46,7 +45,7 @@ fn relabeled(cross: Cross) -> List<Cross> {
 }
 
 test "at most one way to label any four controls is accepted" (points: [(i8, i8); 4]) {
-  positions = arrays.map(points, ((northing, easting)) => at(northing, easting))
+  positions = points.map(((northing, easting)) => at(northing, easting))
   crosses = relabeled(cross_of(10, 20, 30, 40))
   expect crosses.count(cross => refusal(survey_of(positions, cross)) is none) <= 1
 }
@@ -99,8 +98,8 @@ test "labels are compared exactly, even by sums that need more than 128 bits" {
 
 test "every placing of four controls on a small grid is judged as the rule says" {
   for code in 0..9 * 9 * 9 * 9 {
-    points = arrays.map([1, 9, 81, 729], digit => (code / digit % 3, code / digit / 3 % 3))
-    positions = arrays.map(points, ((northing, easting)) => at(northing, easting))
+    points = [1, 9, 81, 729].map(digit => (code / digit % 3, code / digit / 3 % 3))
+    positions = points.map(((northing, easting)) => at(northing, easting))
     expected: Text? = if points[0].0 <= points[1].0 {
       "corner X: its north control isn't north of its south control"
     } else if points[2].1 <= points[3].1 {
