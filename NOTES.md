@@ -8,19 +8,29 @@
 5. No corner is restored before the corners that control it, and a cycle is reported.
 6. A fraction whose parts would overflow is reported, never rounded.
 7. The report shows the figures that were really used, so an examiner who works them by hand gets the same position.
-8. A sound survey, which needs fitting labels too, is restored in any valid order, and the reason given for a refusal is true.
+8. A sound survey, which needs fitting labels and a record that settles each corner with a kind, is restored in any valid order, and the reason given for a refusal is true.
 9. Of the 24 ways to label four controls, at most one is ever accepted. Controls are never relabeled for the caller.
 10. A corner is flagged exactly when a measured figure differs from its record length by more than a twentieth of that length, and a flag never moves or refuses a corner.
+11. A chosen control is the nearest corner on its line that may control, at exactly the sum of the legs. No chosen proportion reaches past a found corner.
+12. Chosen controls alone never form a cycle.
+13. Positions don't depend on the order of adding lines and corners, or on which end a line starts from.
+14. A corner with a kind is restored by the method for its rank or is refused, and never falls back on another method.
+15. A corner is on at most one north-south line and one east-west line, once each. A line that's refused leaves the survey unchanged.
 
 ## Other rules
 - The first problem fails the whole survey, so there's never a partial plat. So a mislabeled corner hides any fault of a later one. If there are several cycles, one is reported, with just the corners that are on it.
-- A corner that controls itself is a cycle, and so are two lost corners on one line that control each other. Tie each of those to the found corners, with the record distances added up.
+- A corner that controls itself is a cycle, and so are two lost corners on one line whose own methods have them control each other. Give those kinds, or tie each to the found corners, with the record distances added up.
 - If an order of work leaves out a lost control, the problem names the first corner that needs it, as if the control came later.
 - Names are compared exactly as they're spelled, and each can be added once. In the report, a line break or other control character in a name becomes U+FFFD.
 - The white space that puts a name in quotes is any of Unicode's, such as a tab, a line break or a no-break space. Nothing inside the quotes is escaped.
-- Lost corners are restored in the order that they were added, except that a corner's lost controls go before it.
+- Lost corners, with methods or kinds, are restored in the order that they were added, except that a corner's lost controls go before it.
 - Overflow is reported if any figure of the working doesn't fit in lowest terms: the record length, the ratio, the measured latitude or departure, the offset or the position.
 - A double proportion's measured lengths are the latitude between its north and south controls, and the departure between its east and west ones.
 - The report rounds one figure: a single proportion's measured length, when that's irrational. It's given to the nearest hundredth of a link, is marked "about", and plays no part in placing the corner.
 - A flag isn't passed on. A corner that's controlled by a flagged one is judged by its own figures.
+- A line is refused for having no leg, then for its first leg that isn't more than 0, and then for its first corner that's repeated or is already on such a line. The refusal names the line's first corner, the corner that the leg ends at, or that corner.
+- Controls are chosen for every corner with a kind, in the order of adding, before the work is ordered. So a corner that the record doesn't settle is reported ahead of a cycle, a fault in your own order or a fault in any corner's working.
+- A sum of legs that overflows is reported at that stage too, even by `order_of_work`, but only if the record gives that corner all of its controls.
+- A method of your own is never compared with the record lines, so it may reach past a found corner.
+- A name on a line that's neither found nor lost is only refused if it's chosen as a control.
 - A length in text needs its unit: ch, chs, chain or chains, and lk, lks, link or links. Its numbers may have any number of digits.
