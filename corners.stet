@@ -11,6 +11,7 @@ part proofs/corners
 import graph
 import ./flags { flagged_figures, is_flagged }
 import ./fraction
+import ./lines { Record }
 import ./method as methods {
   extends, is_within_controls, obeys, only_one_position_obeys, restore_corner, stays_faulty,
   stays_sound,
@@ -25,15 +26,26 @@ pub type Position = methods.Position
 pub type Control = methods.Control
 pub type Cross = methods.Cross
 pub type Method = methods.Method
+pub type Axis = lines.Axis
+pub type Direction = lines.Direction
+pub type LineClass = lines.LineClass
+pub type Leg = lines.Leg
+pub type Line = lines.Line
 pub type Proportion = proportion.Proportion
 pub type Restoration = methods.Restoration
 pub type Problem = problem.Problem
 pub type Reason = problem.Reason
 
-// The corners that were found, and how to restore each one that's lost. They can be added in any
-// order.
-pub type Survey { pub readonly found: Map<Text, Position>, pub readonly lost: Map<Text, Method> }
+// The corners that were found, how to restore each one that's lost, and the record lines. They can
+// be added in any order.
+pub type Survey {
+  pub readonly found: Map<Text, Position>,
+  pub readonly lost: Map<Text, Method>,
+  record: Record,
+}
   claim every corner, _ in @lost { not @found.has(corner) }
+
+Survey is Equal
 
 // The outcome of a survey.
 pub type Plat {
@@ -45,7 +57,7 @@ pub type Plat {
   // The working is exact, and ends at the position that's given for its corner.
   claim every restored in @restorations { restored.explains(@positions) }
 
-pub fn Survey.new() -> Survey { Survey { found: Map(), lost: Map() } }
+pub fn Survey.new() -> Survey { Survey { found: Map(), lost: Map(), record: Record() } }
 
 pub fn Survey.add_found(edit self, corner: Str, position: Position) fails Problem {
   claim fails == ((old @found).has(corner) or (old @lost).has(corner))
@@ -74,6 +86,9 @@ pub fn Survey.add_lost(edit self, corner: Str, take method: Method) fails Proble
   if @has(corner) { fail Problem { corner, reason: :duplicate } }
   @lost[corner] = method
 }
+
+// Adds a record line. A corner may be on one north-south line and one east-west line, once each.
+pub fn Survey.add_line(edit self, line: Line) fails Problem { @record.add(line) }
 
 pub fn Survey.has(self, corner: Str) -> Bool { @found.has(corner) or @lost.has(corner) }
 

@@ -1,6 +1,8 @@
-// Short ways to write a test's positions and controls in whole links, and the rule on labels.
+// Short ways to write a test's positions, controls and record lines, and the rule on labels.
 
 import ./fraction { Fraction }
+import ./length { parse_length }
+import ./lines { Direction, Leg, Line, LineClass }
 import ./method { Control, Position }
 
 pub fn at(northing: Int, easting: Int) -> Position {
@@ -8,6 +10,16 @@ pub fn at(northing: Int, easting: Int) -> Position {
 }
 
 pub fn tie(corner: Str, links: Int) -> Control { Control { corner, record: Fraction(links) } }
+
+// Reads a line such as "A 40 P 40 S", whose legs are in chains.
+pub fn line(class: LineClass, direction: Direction, text: Str) -> Line {
+  words = text.words().list()
+  legs = List.filled_by(words.size / 2, leg => {
+    Leg { record: parse_length("{words[2 * leg + 1]} ch"), corner: words[2 * leg + 2] }
+  })
+
+  Line { direction, class, first: words[0], legs }
+}
 
 // The 24 orders of four controls, as indexes for north, south, east and west. The first is 0 to 3.
 pub fn labelings() -> List<[Int; 4]> {

@@ -1,6 +1,7 @@
 // Why a survey is refused.
 
 import ./fraction { Overflow }
+import ./lines { Axis }
 import ./name { format_name }
 
 pub data Problem { corner: Text, reason: Reason }
@@ -19,6 +20,11 @@ pub type Reason =
   | overflow
   // Each of these corners is controlled by the next, and the last by the first.
   | cycle(List<Text>)
+  // These four are faults in a record line.
+  | no_leg
+  | leg_not_positive
+  | twice_on_line
+  | already_on_line(Axis)
   // The rest are faults in an order of work that the caller chose.
   | not_lost
   | ordered_twice
@@ -43,6 +49,11 @@ Problem is Shown {
         names = corners.map(corner => format_name(corner))
         "its controls form a cycle: {names.join(" needs ")} needs {format_name(@corner)}"
       }
+      :no_leg => "the record line that begins at it has no leg"
+      :leg_not_positive => "the leg that leads to it isn't more than 0"
+      :twice_on_line => "it's on the same record line twice"
+      :already_on_line(:north_south) => "it's already on a north-south line"
+      :already_on_line(:east_west) => "it's already on an east-west line"
       :not_lost => "it's in the order of work, but isn't a lost corner"
       :ordered_twice => "it's in the order of work twice"
       :left_out => "it's lost, but isn't in the order of work"

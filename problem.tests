@@ -11,6 +11,11 @@ fn words_for(reason: Reason) -> Str {
     :mislabeled => "its controls seem to be mislabeled"
     :overflow => "a fraction's numerator or denominator needs more than 128 bits"
     :cycle(_) => "its controls form a cycle: X needs Q needs X"
+    :no_leg => "the record line that begins at it has no leg"
+    :leg_not_positive => "the leg that leads to it isn't more than 0"
+    :twice_on_line => "it's on the same record line twice"
+    :already_on_line(:north_south) => "it's already on a north-south line"
+    :already_on_line(:east_west) => "it's already on an east-west line"
     :not_lost => "it's in the order of work, but isn't a lost corner"
     :ordered_twice => "it's in the order of work twice"
     :left_out => "it's lost, but isn't in the order of work"
@@ -30,6 +35,11 @@ test "each refusal names the corner, and says what's wrong" {
     :mislabeled,
     :overflow,
     :cycle(["X", "Q"]),
+    :no_leg,
+    :leg_not_positive,
+    :twice_on_line,
+    :already_on_line(:north_south),
+    :already_on_line(:east_west),
     :not_lost,
     :ordered_twice,
     :left_out,
