@@ -47,6 +47,10 @@ pub type Survey {
 
 Survey is Equal
 
+// A survey as it's worked, with a method for every lost corner.
+pub type Plan { pub readonly found: Map<Text, Position>, pub readonly lost: Map<Text, Method> }
+  claim every corner, _ in @lost { not @found.has(corner) }
+
 // The outcome of a survey.
 pub type Plat {
   // Every corner, found or restored.
@@ -96,24 +100,43 @@ pub fn Survey.has(self, corner: Str) -> Bool { @found.has(corner) or @lost.has(c
 pub fn Survey.restore(self) -> Plat fails Problem {
   // The order comes from a library that claims nothing of it, so tests have to show that it's
   // valid.
-  claim if @order_of_work() returns order and @is_valid_order(order) {
-    succeeds == @is_sound() and if fails problem { @has_fault(problem) }
+  claim if @plan() returns plan and @order_of_work() returns order and plan.is_valid_order(order) {
+    succeeds == plan.is_sound() and if fails problem { plan.has_fault(problem) }
   }
 
   claim if succeeds {
-    @is_sound() and @is_valid_order(result.restorations.map(each => each.corner))
+    @plan().is_sound() and @plan().is_valid_order(result.restorations.map(each => each.corner))
   }
 
-  claim if succeeds { @is_soundly_solved_by(result.positions) }
-  claim if succeeds { @has_no_solution_but(result.positions) }
-  claim if succeeds { @keeps_corners_within_controls(result.positions) }
-  claim if succeeds { @is_worked_in(result.restorations) }
+  claim if succeeds { @plan().is_carried_out_in(result) }
 
-  @restore_in_order(@order_of_work())
+  plan = @plan()
+  plan.restore_in_order(plan.order_of_work())
 }
 
 // Returns the lost corners, each after any of its controls that are lost.
-pub fn Survey.order_of_work(self) -> List<Text> fails Problem {
+pub fn Survey.order_of_work(self) -> List<Text> fails Problem { @plan().order_of_work() }
+
+// Restores the lost corners in an order of your own, which has to have each of them once, after
+// any of its controls that are lost.
+pub fn Survey.restore_in_order(self, order: [Text]) -> Plat fails Problem {
+  claim if @plan() returns plan {
+    succeeds == (plan.is_sound() and plan.is_valid_order(order))
+      and if fails problem {
+        plan.has_fault(problem) or plan.is_misordered(order, problem)
+      }
+  }
+
+  claim if succeeds {
+    @plan().is_carried_out_in(result) and follows(result.restorations, order)
+  }
+
+  @plan().restore_in_order(order)
+}
+
+internal fn Survey.plan(self) -> Plan { Plan { found: @found, lost: @lost } }
+
+fn Plan.order_of_work(self) -> List<Text> fails Problem {
   var needs = List<(Text, Text)>()
   for corner, method in @lost {
     for control in method.controls() {
@@ -130,16 +153,12 @@ pub fn Survey.order_of_work(self) -> List<Text> fails Problem {
   }
 }
 
-// Restores the lost corners in an order of your own, which has to have each of them once, after
-// any of its controls that are lost.
-pub fn Survey.restore_in_order(self, order: [Text]) -> Plat fails Problem {
+fn Plan.restore_in_order(self, order: [Text]) -> Plat fails Problem {
   claim if fails problem { @has_fault(problem) or @is_misordered(order, problem) }
   claim succeeds == (@is_sound() and @is_valid_order(order))
-  claim if succeeds { @is_soundly_solved_by(result.positions) }
-  claim if succeeds { @has_no_solution_but(result.positions) }
-  claim if succeeds { @keeps_corners_within_controls(result.positions) }
-  claim if succeeds { @is_worked_in(result.restorations) }
-  claim if succeeds { follows(result.restorations, order) }
+  claim if succeeds {
+    @is_carried_out_in(result) and follows(result.restorations, order)
+  }
 
   prove every fault: Problem {
     if @has_fault(fault) { not @is_sound() }
@@ -203,7 +222,7 @@ pub fn Survey.restore_in_order(self, order: [Text]) -> Plat fails Problem {
 }
 
 // Returns a lost corner's method, if its turn has come.
-fn Survey.method_if_ready(self, corner: Str, placed: Map<Text, Position>) -> Method fails Problem {
+fn Plan.method_if_ready(self, corner: Str, placed: Map<Text, Position>) -> Method fails Problem {
   claim if succeeds { @lost.get(corner) == result and not placed.has(corner) }
   claim if succeeds {
     every tie in result.ties() { placed.has(tie.corner) or not @lost.has(tie.corner) }
@@ -251,9 +270,17 @@ pub fn Plat.report(self) -> Text { write_report(@restorations, @positions) }
 
 // The rest is for claims, and is never compiled.
 
+// All that's promised of a plat's positions and working.
+pub spec fn Plan.is_carried_out_in(self, plat: Plat) -> Bool {
+  @is_soundly_solved_by(plat.positions)
+    and @has_no_solution_but(plat.positions)
+    and @keeps_corners_within_controls(plat.positions)
+    and @is_worked_in(plat.restorations)
+}
+
 // The found corners are where they were measured, each lost one obeys its method, and there are no
 // others.
-pub spec fn Survey.is_solved_by(self, positions: Map<Text, Position>) -> Bool {
+pub spec fn Plan.is_solved_by(self, positions: Map<Text, Position>) -> Bool {
   extends(positions, @found)
     and (every corner, method in @lost {
       positions.get(corner) is some(position) and obeys(position, method, positions)
@@ -263,16 +290,16 @@ pub spec fn Survey.is_solved_by(self, positions: Map<Text, Position>) -> Bool {
 
 // There are positions for the lost corners that obey their methods, and leave nothing wrong with
 // any of them.
-pub spec fn Survey.is_sound(self) -> Bool {
+pub spec fn Plan.is_sound(self) -> Bool {
   any positions: Map<Text, Position> { @is_soundly_solved_by(positions) }
 }
 
-pub spec fn Survey.is_soundly_solved_by(self, positions: Map<Text, Position>) -> Bool {
+pub spec fn Plan.is_soundly_solved_by(self, positions: Map<Text, Position>) -> Bool {
   @is_solved_by(positions) and every _, method in @lost { method.is_sound(positions) }
 }
 
 // The problem is true of its corner, once that corner's controls are in their places.
-pub spec fn Survey.has_fault(self, problem: Problem) -> Bool {
+pub spec fn Plan.has_fault(self, problem: Problem) -> Bool {
   @lost.get(problem.corner) is some(method) and any placed: Map<Text, Position> {
     @has_placed_controls(method, placed) and method.has_fault(problem.reason, placed)
   }
@@ -280,7 +307,7 @@ pub spec fn Survey.has_fault(self, problem: Problem) -> Bool {
 
 // The survey is solved as far as `placed` goes, in the only way that it can be, and that's far
 // enough to reach each of the method's controls that the survey has.
-pub spec fn Survey.has_placed_controls(self, method: Method, placed: Map<Text, Position>) -> Bool {
+pub spec fn Plan.has_placed_controls(self, method: Method, placed: Map<Text, Position>) -> Bool {
   opaque
 
   extends(placed, @found)
@@ -294,7 +321,7 @@ pub spec fn Survey.has_placed_controls(self, method: Method, placed: Map<Text, P
 }
 
 // The problem is true of this order of work.
-pub spec fn Survey.is_misordered(self, order: [Text], problem: Problem) -> Bool {
+pub spec fn Plan.is_misordered(self, order: [Text], problem: Problem) -> Bool {
   corner = problem.corner
   match problem.reason {
     :not_lost => order.has(corner) and not @lost.has(corner)
@@ -309,12 +336,12 @@ pub spec fn Survey.is_misordered(self, order: [Text], problem: Problem) -> Bool 
 }
 
 // The order has each lost corner once, after any of its controls that are lost, and nothing else.
-pub spec fn Survey.is_valid_order(self, order: [Text]) -> Bool {
+pub spec fn Plan.is_valid_order(self, order: [Text]) -> Bool {
   (every corner, _ in @lost { order.has(corner) })
     and every at in 0..order.size { @is_in_turn(order, at) }
 }
 
-pub spec fn Survey.is_in_turn(self, order: [Text], at: Int) -> Bool {
+pub spec fn Plan.is_in_turn(self, order: [Text], at: Int) -> Bool {
   0 <= at < order.size
     and @lost.get(order[at]) is some(method)
     and not order[..at].has(order[at])
@@ -324,20 +351,20 @@ pub spec fn Survey.is_in_turn(self, order: [Text], at: Int) -> Bool {
 }
 
 // Any solution, however it was reached, has these corners in these positions.
-pub spec fn Survey.has_no_solution_but(self, positions: Map<Text, Position>) -> Bool {
+pub spec fn Plan.has_no_solution_but(self, positions: Map<Text, Position>) -> Bool {
   every other: Map<Text, Position> {
     if @is_solved_by(other) { extends(other, positions) }
   }
 }
 
-pub spec fn Survey.keeps_corners_within_controls(self, positions: Map<Text, Position>) -> Bool {
+pub spec fn Plan.keeps_corners_within_controls(self, positions: Map<Text, Position>) -> Bool {
   every corner, method in @lost {
     positions.get(corner) is some(position) and is_within_controls(position, method, positions)
   }
 }
 
 // There's working for every lost corner, and all of it is by the methods that were given.
-pub spec fn Survey.is_worked_in(self, restorations: [Restoration]) -> Bool {
+pub spec fn Plan.is_worked_in(self, restorations: [Restoration]) -> Bool {
   (every corner, _ in @lost {
     any restored in restorations { restored.corner == corner }
   }) and every restored in restorations { @lost.get(restored.corner) == restored.method }

@@ -1,6 +1,6 @@
 // Laws that compare several calls. This file is only here for its proofs.
 
-import ./corners { Cross, Plat, Position, Restoration, Survey, flagged_among, follows }
+import ./corners { Cross, Plan, Plat, Position, Restoration, Survey, flagged_among, follows }
 import ./flags { is_flagged, is_near_record, unflagged_is_near }
 import ./method { only_one_labeling_is_sound, share_controls, share_labels }
 
@@ -22,24 +22,24 @@ pub proof fn order_makes_no_difference(a: Survey, b: Survey, a_order: [Text], b_
   }
 
   prove every positions: Map<Text, Position> {
-    a.is_solved_by(positions) == b.is_solved_by(positions)
+    a.plan().is_solved_by(positions) == b.plan().is_solved_by(positions)
   } by {
-    same_solutions(a, b, positions)
-    same_solutions(b, a, positions)
+    same_solutions(a.plan(), b.plan(), positions)
+    same_solutions(b.plan(), a.plan(), positions)
   }
 }
 
 // If one order of work succeeds then so does every valid one, in a survey that has the same
 // corners.
 pub proof fn every_valid_order_succeeds(a: Survey, b: Survey, a_order: [Text], b_order: [Text]) {
-  require a.found == b.found, a.lost == b.lost, b.is_valid_order(b_order)
+  require a.found == b.found, a.lost == b.lost, b.plan().is_valid_order(b_order)
   claim if a.restore_in_order(a_order) succeeds { b.restore_in_order(b_order) succeeds }
   claim if a.restore() succeeds { b.restore_in_order(b_order) succeeds }
 
   prove every positions: Map<Text, Position> {
-    if a.is_soundly_solved_by(positions) { b.is_soundly_solved_by(positions) }
+    if a.plan().is_soundly_solved_by(positions) { b.plan().is_soundly_solved_by(positions) }
   } by {
-    same_solutions(a, b, positions)
+    same_solutions(a.plan(), b.plan(), positions)
   }
 }
 
@@ -69,8 +69,8 @@ pub proof fn only_one_labeling_is_accepted(
 
   prove every one: Map<Text, Position> {
     every other: Map<Text, Position> {
-      if a.is_soundly_solved_by(one)
-          and b.is_soundly_solved_by(other)
+      if a.plan().is_soundly_solved_by(one)
+          and b.plan().is_soundly_solved_by(other)
           and share_controls(cross, one, relabeled, other) {
         share_labels(cross, relabeled)
       }
@@ -84,23 +84,23 @@ pub proof fn only_one_labeling_is_accepted(
 // work.
 pub proof fn flags_follow_the_rule(survey: Survey, order: [Text]) {
   claim if survey.restore_in_order(order) returns plat {
-    plat.flagged() == flagged_by_rule(survey, order, plat.positions)
+    plat.flagged() == flagged_by_rule(survey.plan(), order, plat.positions)
   }
 
   prove every plat: Plat {
-    if follows(plat.restorations, order) and survey.is_worked_in(plat.restorations) {
+    if follows(plat.restorations, order) and survey.plan().is_worked_in(plat.restorations) {
       flagged_among(plat.restorations, plat.positions)
-        == flagged_by_rule(survey, order, plat.positions)
+        == flagged_by_rule(survey.plan(), order, plat.positions)
     }
   } by {
-    flagged_in_order(survey, order, plat.restorations, plat.positions)
+    flagged_in_order(survey.plan(), order, plat.restorations, plat.positions)
   }
 }
 
 // No corner is put far from where the record has it, unless the rule flags it.
-pub proof fn no_blunder_goes_unflagged(survey: Survey, positions: Map<Text, Position>) {
-  require survey.is_solved_by(positions)
-  claim every corner, method in survey.lost {
+pub proof fn no_blunder_goes_unflagged(plan: Plan, positions: Map<Text, Position>) {
+  require plan.is_solved_by(positions)
+  claim every corner, method in plan.lost {
     is_flagged(method, positions) or is_near_record(positions[corner], method, positions)
   } by {
     if not is_flagged(method, positions) { unflagged_is_near(positions[corner], method, positions) }
@@ -108,25 +108,25 @@ pub proof fn no_blunder_goes_unflagged(survey: Survey, positions: Map<Text, Posi
 }
 
 proof fn flagged_in_order(
-  survey: Survey,
+  plan: Plan,
   order: [Text],
   restorations: [Restoration],
   positions: Map<Text, Position>,
 ) {
   require follows(restorations, order)
-  require every restored in restorations { survey.lost.get(restored.corner) == restored.method }
-  claim flagged_among(restorations, positions) == flagged_by_rule(survey, order, positions)
+  require every restored in restorations { plan.lost.get(restored.corner) == restored.method }
+  claim flagged_among(restorations, positions) == flagged_by_rule(plan, order, positions)
 
   if order.size > 0 {
-    flagged_in_order(survey, order[..order.size - 1], restorations[..order.size - 1], positions)
+    flagged_in_order(plan, order[..order.size - 1], restorations[..order.size - 1], positions)
   }
 }
 
-spec fn flagged_by_rule(survey: Survey, order: [Text], positions: Map<Text, Position>) -> [Text] {
-  order.filter(corner => survey.lost.get(corner) is some(method) and is_flagged(method, positions))
+spec fn flagged_by_rule(plan: Plan, order: [Text], positions: Map<Text, Position>) -> [Text] {
+  order.filter(corner => plan.lost.get(corner) is some(method) and is_flagged(method, positions))
 }
 
-proof fn same_solutions(a: Survey, b: Survey, positions: Map<Text, Position>) {
+proof fn same_solutions(a: Plan, b: Plan, positions: Map<Text, Position>) {
   require a.found == b.found, a.lost == b.lost
   claim if a.is_solved_by(positions) { b.is_solved_by(positions) }
 }

@@ -2,23 +2,23 @@
 
 part of corners
 
-proof fn fault_is_unsound(survey: Survey, problem: Problem) {
-  require survey.has_fault(problem)
-  claim not survey.is_sound()
+proof fn fault_is_unsound(plan: Plan, problem: Problem) {
+  require plan.has_fault(problem)
+  claim not plan.is_sound()
 
-  method = survey.lost[problem.corner]
+  method = plan.lost[problem.corner]
   prove every placed: Map<Text, Position> {
     every positions: Map<Text, Position> {
-      if survey.has_placed_controls(method, placed) and method.has_fault(problem.reason, placed) {
-        not survey.is_soundly_solved_by(positions)
+      if plan.has_placed_controls(method, placed) and method.has_fault(problem.reason, placed) {
+        not plan.is_soundly_solved_by(positions)
       }
     }
   } by {
-    if survey.is_solved_by(positions) { stays_faulty(method, problem.reason, placed, positions) }
+    if plan.is_solved_by(positions) { stays_faulty(method, problem.reason, placed, positions) }
   }
 }
 
-proof fn misordered_is_invalid(survey: Survey, order: [Text], problem: Problem) {
-  require survey.is_misordered(order, problem)
-  claim not survey.is_valid_order(order)
+proof fn misordered_is_invalid(plan: Plan, order: [Text], problem: Problem) {
+  require plan.is_misordered(order, problem)
+  claim not plan.is_valid_order(order)
 }
