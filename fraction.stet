@@ -95,6 +95,21 @@ pub fn Fraction.over(self, divisor: Fraction) -> Fraction fails Overflow {
   Fraction.from_big(@top().mul(divisor.bottom()), @bottom().mul(divisor.top()))
 }
 
+// Adds up any number of terms. It fails only if the whole sum doesn't fit, whatever a part of it
+// would need.
+internal fn Fraction.sum(terms: [Fraction]) -> Fraction fails Overflow {
+  claim if succeeds { result.value().equals(total(terms)) } else { total(terms).overflows() }
+
+  var sum = BigFraction { top: Integer.from_int(0), bottom: Integer.from_int(1) }
+  for at, term in terms {
+    invariant sum.value() == total(terms[..at])
+
+    sum = sum.plus(term.big())
+  }
+
+  Fraction.from_big(sum.top, sum.bottom)
+}
+
 // Reduces top / bottom to lowest terms.
 internal fn Fraction.from_big(top: Integer, bottom: Integer) -> Fraction fails Overflow {
   require not bottom.is_zero()
@@ -293,6 +308,11 @@ pub spec fn Rational.over(self, divisor: Rational) -> Rational {
 pub spec fn Rational.squared(self) -> Rational { @times(self) }
 
 pub spec fn Rational.abs(self) -> Rational { Rational { top: max(@top, -@top), bottom: @bottom } }
+
+pub spec fn total(terms: [Fraction]) -> Rational {
+  last = terms.last() else return Rational { top: 0, bottom: 1 }
+  total(terms[..terms.size - 1]).plus(last.value())
+}
 
 // No Fraction has this value.
 pub spec fn Rational.overflows(self) -> Bool {

@@ -54,3 +54,12 @@ test "an answer that fits is given, however large the products on the way" {
   expect almost_one.over(almost_one) == Fraction.new(1)
   expect Fraction.from_big(largest.sub_int(2), largest.sub_int(1)).is_less_than(almost_one)
 }
+
+test "a sum of many terms overflows only if the whole of it doesn't fit" {
+  // No two of these denominators have a common factor, so three of them need about 180 bits.
+  parts = [(1 << 61) - 1, 1 << 60, 3.pow(38)].map(bottom => Fraction(1, bottom))
+  rests = parts.map(part => Fraction(1).minus(part))
+  expect Fraction.sum(parts) fails Overflow {}
+  expect Fraction.sum(parts[..] + rests[..]) == Fraction(3)
+  expect Fraction.sum([]) == Fraction(0)
+}
