@@ -11,6 +11,7 @@ part proofs/corners
 import graph
 import ./flags { flagged_figures, is_flagged }
 import ./fraction
+import ./kinds as ranks { choose_method }
 import ./lines { Record }
 import ./method as methods {
   extends, is_within_controls, obeys, only_one_position_obeys, restore_corner, stays_faulty,
@@ -26,6 +27,7 @@ pub type Position = methods.Position
 pub type Control = methods.Control
 pub type Cross = methods.Cross
 pub type Method = methods.Method
+pub type Kind = ranks.Kind
 pub type Axis = lines.Axis
 pub type Direction = lines.Direction
 pub type LineClass = lines.LineClass
@@ -40,10 +42,19 @@ pub type Reason = problem.Reason
 // be added in any order.
 pub type Survey {
   pub readonly found: Map<Text, Position>,
+  // The lost corners that have methods of their own.
   pub readonly lost: Map<Text, Method>,
+  // The lost corners whose methods are chosen from the record.
+  pub readonly kinds: Map<Text, Kind>,
+  // Both sorts, in the order that they were added.
+  all_lost: Set<Text>,
   record: Record,
 }
   claim every corner, _ in @lost { not @found.has(corner) }
+  claim every corner, _ in @kinds { not @found.has(corner) and not @lost.has(corner) }
+  claim every corner: Text {
+    @all_lost.has(corner) == (@lost.has(corner) or @kinds.has(corner))
+  }
 
 Survey is Equal
 
@@ -61,40 +72,62 @@ pub type Plat {
   // The working is exact, and ends at the position that's given for its corner.
   claim every restored in @restorations { restored.explains(@positions) }
 
-pub fn Survey.new() -> Survey { Survey { found: Map(), lost: Map(), record: Record() } }
+pub fn Survey.new() -> Survey {
+  Survey { found: Map(), lost: Map(), kinds: Map(), all_lost: Set(), record: Record() }
+}
 
 pub fn Survey.add_found(edit self, corner: Str, position: Position) fails Problem {
-  claim fails == ((old @found).has(corner) or (old @lost).has(corner))
+  claim fails == ((old @found).has(corner) or (old @lost).has(corner) or (old @kinds).has(corner))
   claim if fails problem { problem.corner == corner and problem.reason is :duplicate }
   claim if succeeds { @found.get(corner) == position } else { identical(self, old self) }
   claim every other: Text {
     other == corner or @found.get(other) == (old @found).get(other)
   }
 
-  claim identical(@lost, old @lost)
+  claim identical(@lost, old @lost) and identical(@kinds, old @kinds)
+  claim identical(@record, old @record)
 
   if @has(corner) { fail Problem { corner, reason: :duplicate } }
   @found[corner] = position
 }
 
 pub fn Survey.add_lost(edit self, corner: Str, take method: Method) fails Problem {
-  claim fails == ((old @found).has(corner) or (old @lost).has(corner))
+  claim fails == ((old @found).has(corner) or (old @lost).has(corner) or (old @kinds).has(corner))
   claim if fails problem { problem.corner == corner and problem.reason is :duplicate }
   claim if succeeds { @lost.get(corner) == method } else { identical(self, old self) }
   claim every other: Text {
     other == corner or @lost.get(other) == (old @lost).get(other)
   }
 
-  claim identical(@found, old @found)
+  claim identical(@found, old @found) and identical(@kinds, old @kinds)
+  claim identical(@record, old @record)
 
   if @has(corner) { fail Problem { corner, reason: :duplicate } }
   @lost[corner] = method
+  @all_lost.add(corner)
+}
+
+// Adds a lost corner whose method and controls are to be chosen from the record lines.
+pub fn Survey.add_lost_by_kind(edit self, corner: Str, kind: Kind) fails Problem {
+  claim fails == ((old @found).has(corner) or (old @lost).has(corner) or (old @kinds).has(corner))
+  claim if fails problem { problem.corner == corner and problem.reason is :duplicate }
+  claim if succeeds { @kinds.get(corner) == kind } else { identical(self, old self) }
+  claim every other: Text {
+    other == corner or @kinds.get(other) == (old @kinds).get(other)
+  }
+
+  claim identical(@found, old @found) and identical(@lost, old @lost)
+  claim identical(@record, old @record)
+
+  if @has(corner) { fail Problem { corner, reason: :duplicate } }
+  @kinds[corner] = kind
+  @all_lost.add(corner)
 }
 
 // Adds a record line. A corner may be on one north-south line and one east-west line, once each.
 pub fn Survey.add_line(edit self, line: Line) fails Problem { @record.add(line) }
 
-pub fn Survey.has(self, corner: Str) -> Bool { @found.has(corner) or @lost.has(corner) }
+pub fn Survey.has(self, corner: Str) -> Bool { @found.has(corner) or @all_lost.has(corner) }
 
 // Restores every lost corner, or fails with the first problem that it meets.
 pub fn Survey.restore(self) -> Plat fails Problem {
@@ -134,7 +167,20 @@ pub fn Survey.restore_in_order(self, order: [Text]) -> Plat fails Problem {
   @plan().restore_in_order(order)
 }
 
-internal fn Survey.plan(self) -> Plan { Plan { found: @found, lost: @lost } }
+// Chooses a method for each corner that has a kind, or fails at the first that can't have one.
+internal fn Survey.plan(self) -> Plan fails Problem {
+  var lost = Map<Text, Method>()
+  for corner in @all_lost {
+    lost[corner] = match @kinds.get(corner) {
+      some(kind) => choose_method(corner, kind, @kinds, @record) catch reason {
+        fail Problem { corner, reason }
+      }
+      none => @lost.get(corner) else panic("a lost corner has a kind or a method")
+    }
+  }
+
+  Plan { found: @found, lost }
+}
 
 fn Plan.order_of_work(self) -> List<Text> fails Problem {
   var needs = List<(Text, Text)>()

@@ -11,6 +11,11 @@ pub fn at(northing: Int, easting: Int) -> Position {
 
 pub fn tie(corner: Str, links: Int) -> Control { Control { corner, record: Fraction(links) } }
 
+// Reads a northing and an easting in chains, which may have decimals.
+pub fn at_chains(northing: Str, easting: Str) -> Position {
+  Position { northing: parse_length("{northing} ch"), easting: parse_length("{easting} ch") }
+}
+
 // Reads a line such as "A 40 P 40 S", whose legs are in chains.
 pub fn line(class: LineClass, direction: Direction, text: Str) -> Line {
   words = text.words().list()

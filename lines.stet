@@ -3,7 +3,10 @@
 import ./fraction { Fraction }
 import ./problem { Problem }
 
-pub type Axis = north_south | east_west
+pub table Axis | forward: Direction | backward: Direction {
+  north_south  | :north             | :south
+  east_west    | :east              | :west
+}
 
 pub table Direction | axis: Axis   | is_forward: Bool {
   north             | :north_south | true
@@ -27,6 +30,12 @@ pub type Stretch { all: Frozen<List<Leg>>, start: Size, end: Size } where start 
 Stretch is Equal
 
 pub fn Stretch.legs(self) -> [Leg] { @all[@start..@end] }
+
+pub fn Stretch.first_legs(self, count: Size) -> Stretch {
+  require count <= @end - @start
+
+  Stretch { all: @all, start: @start, end: @start + count }
+}
 
 // What a corner's line has to the north or east of it, and to the south or west. That's the same
 // whichever end the line was given from.

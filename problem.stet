@@ -1,7 +1,7 @@
 // Why a survey is refused.
 
 import ./fraction { Overflow }
-import ./lines { Axis }
+import ./lines { Axis, Direction }
 import ./name { format_name }
 
 pub data Problem { corner: Text, reason: Reason }
@@ -25,6 +25,10 @@ pub type Reason =
   | leg_not_positive
   | twice_on_line
   | already_on_line(Axis)
+  // In these three, the record doesn't settle how to restore a corner that has a kind.
+  | on_no_line
+  | two_lines
+  | no_control(Direction)
   // The rest are faults in an order of work that the caller chose.
   | not_lost
   | ordered_twice
@@ -54,6 +58,9 @@ Problem is Shown {
       :twice_on_line => "it's on the same record line twice"
       :already_on_line(:north_south) => "it's already on a north-south line"
       :already_on_line(:east_west) => "it's already on an east-west line"
+      :on_no_line => "it's on no record line"
+      :two_lines => "the record gives it two lines to follow"
+      :no_control(direction) => "the record has no control {direction.name} of it"
       :not_lost => "it's in the order of work, but isn't a lost corner"
       :ordered_twice => "it's in the order of work twice"
       :left_out => "it's lost, but isn't in the order of work"

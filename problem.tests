@@ -16,6 +16,9 @@ fn words_for(reason: Reason) -> Str {
     :twice_on_line => "it's on the same record line twice"
     :already_on_line(:north_south) => "it's already on a north-south line"
     :already_on_line(:east_west) => "it's already on an east-west line"
+    :on_no_line => "it's on no record line"
+    :two_lines => "the record gives it two lines to follow"
+    :no_control(_) => "the record has no control west of it"
     :not_lost => "it's in the order of work, but isn't a lost corner"
     :ordered_twice => "it's in the order of work twice"
     :left_out => "it's lost, but isn't in the order of work"
@@ -40,6 +43,9 @@ test "each refusal names the corner, and says what's wrong" {
     :twice_on_line,
     :already_on_line(:north_south),
     :already_on_line(:east_west),
+    :on_no_line,
+    :two_lines,
+    :no_control(:west),
     :not_lost,
     :ordered_twice,
     :left_out,
