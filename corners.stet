@@ -12,7 +12,7 @@ import graph
 import ./flags { flagged_figures, is_flagged }
 import ./fraction
 import ./kinds as ranks { choose_method }
-import ./lines { Record }
+import ./lines { Record, Stretch }
 import ./method as methods {
   extends, is_within_controls, obeys, only_one_position_obeys, restore_corner, stays_faulty,
   stays_sound,
@@ -59,7 +59,12 @@ pub type Survey {
 Survey is Equal
 
 // A survey as it's worked, with a method for every lost corner.
-pub type Plan { pub readonly found: Map<Text, Position>, pub readonly lost: Map<Text, Method> }
+pub type Plan {
+  pub readonly found: Map<Text, Position>,
+  pub readonly lost: Map<Text, Method>,
+  // The legs from each corner that has a kind to its controls. Only the report reads them.
+  reaches: Map<Text, List<Stretch>>,
+}
   claim every corner, _ in @lost { not @found.has(corner) }
 
 // The outcome of a survey.
@@ -68,9 +73,12 @@ pub type Plat {
   pub readonly positions: Map<Text, Position>,
   // The lost corners, in the order that they were restored.
   pub readonly restorations: List<Restoration>,
+  reaches: Map<Text, List<Stretch>>,
 }
   // The working is exact, and ends at the position that's given for its corner.
   claim every restored in @restorations { restored.explains(@positions) }
+
+Plat is Equal
 
 pub fn Survey.new() -> Survey {
   Survey { found: Map(), lost: Map(), kinds: Map(), all_lost: Set(), record: Record() }
@@ -169,17 +177,21 @@ pub fn Survey.restore_in_order(self, order: [Text]) -> Plat fails Problem {
 
 // Chooses a method for each corner that has a kind, or fails at the first that can't have one.
 internal fn Survey.plan(self) -> Plan fails Problem {
-  var lost = Map<Text, Method>()
+  var lost = Map<Text, Method>(), reaches = Map<Text, List<Stretch>>()
   for corner in @all_lost {
-    lost[corner] = match @kinds.get(corner) {
-      some(kind) => choose_method(corner, kind, @kinds, @record) catch reason {
+    if @kinds.get(corner) is some(kind) {
+      choice = choose_method(corner, kind, @kinds, @record) catch reason {
         fail Problem { corner, reason }
       }
-      none => @lost.get(corner) else panic("a lost corner has a kind or a method")
+
+      lost[corner] = choice.method
+      reaches[corner] = choice.reaches
+    } else {
+      lost[corner] = @lost.get(corner) else panic("a lost corner has a kind or a method")
     }
   }
 
-  Plan { found: @found, lost }
+  Plan { found: @found, lost, reaches }
 }
 
 fn Plan.order_of_work(self) -> List<Text> fails Problem {
@@ -264,7 +276,7 @@ fn Plan.restore_in_order(self, order: [Text]) -> Plat fails Problem {
     if not positions.has(corner) { fail Problem { corner, reason: :left_out } }
   }
 
-  Plat { positions, restorations }
+  Plat { positions, restorations, reaches: @reaches }
 }
 
 // Returns a lost corner's method, if its turn has come.
@@ -312,7 +324,7 @@ pub fn Plat.flagged(self) -> List<Text> {
 
 // Lists each restored corner's controls, the record and measured lengths, the ratios and each step
 // of the arithmetic, and a line for each figure that's flagged.
-pub fn Plat.report(self) -> Text { write_report(@restorations, @positions) }
+pub fn Plat.report(self) -> Text { write_report(@restorations, @positions, @reaches) }
 
 // The rest is for claims, and is never compiled.
 

@@ -12,8 +12,11 @@ type Rank = township | boundary_section | other_section | quarter | sixteenth
 
 type Course = along(Axis) | both_lines
 
+// A method, and the legs from the lost corner to each of its controls.
+pub data Choice { method: Method, reaches: List<Stretch> }
+
 // `kinds` has every lost corner that has no method of its own, including this one.
-pub fn choose_method(corner: Str, kind: Kind, kinds: Map<Text, Kind>, record: Record) -> Method
+pub fn choose_method(corner: Str, kind: Kind, kinds: Map<Text, Kind>, record: Record) -> Choice
     fails Reason {
   rank = rank_of(corner, kind, record)
 
@@ -22,19 +25,21 @@ pub fn choose_method(corner: Str, kind: Kind, kinds: Map<Text, Kind>, record: Re
     :along(axis) => {
       to = reach(corner, axis.forward, rank, kinds, record)
       from = reach(corner, axis.backward, rank, kinds, record)
-      :single(control_at_end(from), control_at_end(to))
+      Choice { method: :single(control_at_end(from), control_at_end(to)), reaches: [from, to] }
     }
     :both_lines => {
       north = reach(corner, :north, rank, kinds, record)
       south = reach(corner, :south, rank, kinds, record)
       east = reach(corner, :east, rank, kinds, record)
       west = reach(corner, :west, rank, kinds, record)
-      :double(Cross {
+      cross = Cross {
         north: control_at_end(north),
         south: control_at_end(south),
         east: control_at_end(east),
         west: control_at_end(west),
-      })
+      }
+
+      Choice { method: :double(cross), reaches: [north, south, east, west] }
     }
   }
 }

@@ -4,6 +4,7 @@ import unicode
 import ./flags { flagged_figures }
 import ./fraction { Fraction }
 import ./length { format_diagonal, format_length, format_number }
+import ./lines { Stretch }
 import ./method { Control, Position, Restoration }
 import ./name { format_name }
 import ./proportion { Proportion }
@@ -14,8 +15,13 @@ const preamble = """
 
   """
 
-// `positions` has to have every control of these restorations.
-pub fn write_report(restorations: [Restoration], positions: Map<Text, Position>) -> Text {
+// `positions` has to have every control of these restorations. `reaches` has the legs to the
+// controls of each corner whose controls were chosen.
+pub fn write_report(
+  restorations: [Restoration],
+  positions: Map<Text, Position>,
+  reaches: Map<Text, List<Stretch>>,
+) -> Text {
   lost = Set.of(restorations.map(restored => restored.corner))
   var report: Text = preamble
   for at, restored in restorations {
@@ -23,7 +29,7 @@ pub fn write_report(restorations: [Restoration], positions: Map<Text, Position>)
     title = "{at + 1}. {format_name(restored.corner)}, by {method_name(restored)} proportion"
     report.add("\n{unicode.format_table([[title]], [])}")
     report.add(indented_table(control_rows(restored, positions, lost)))
-    report.add("\n{indented_table(working_rows(restored))}")
+    report.add("\n{indented_table(leg_rows(restored, reaches) + working_rows(restored))}")
     report.add(indented_table(check_rows(restored)))
   }
 
@@ -41,12 +47,9 @@ fn indented_table(rows: [List<Text>]) -> Text {
   unicode.format_table(rows, []).lines().map(line => "   {line}\n").join("")
 }
 
-fn control_rows(
-  restored: Restoration,
-  positions: Map<Text, Position>,
-  lost: Set<Text>,
-) -> List<List<Text>> {
-  controls: List<(Text, Control)> = match restored.method {
+// Returns each control with its role, in the order of the table of controls.
+fn listed_controls(restored: Restoration) -> List<(Text, Control)> {
+  match restored.method {
     :single(from, to) => [("From", from), ("To", to)]
     :double(cross) => [
       ("South", cross.south),
@@ -55,11 +58,17 @@ fn control_rows(
       ("East", cross.east),
     ]
   }
+}
 
+fn control_rows(
+  restored: Restoration,
+  positions: Map<Text, Position>,
+  lost: Set<Text>,
+) -> List<List<Text>> {
   var rows: List<List<Text>> = [
     ["Control", "Corner", "Status", "Northing", "Easting", "Record distance"],
   ]
-  for (role, Control { corner, record }) in controls {
+  for (role, Control { corner, record }) in listed_controls(restored) {
     Position { northing, easting } = positions.get(corner) else panic("a plat has every control")
     status = if lost.has(corner) { "restored" } else { "found" }
     rows.push([
@@ -70,6 +79,22 @@ fn control_rows(
       format_number(easting),
       format_length(record),
     ])
+  }
+
+  rows
+}
+
+// Adds up the legs to each chosen control that's more than one leg away.
+fn leg_rows(restored: Restoration, reaches: Map<Text, List<Stretch>>) -> List<List<Text>> {
+  stretches = reaches.get(restored.corner) else return []
+  var rows = List<List<Text>>()
+  for (_, Control { corner, record }) in listed_controls(restored) {
+    stretch = stretches.first_where(each => each.legs().last()?.corner == corner)
+      else panic("a chosen control is at the end of a stretch")
+    if stretch.legs().size > 1 {
+      sum = stretch.legs().map(leg => operand(leg.record)).join(" + ")
+      rows.push(["Record to {format_name(corner)}", "{sum} = {in_both_units(record)}"])
+    }
   }
 
   rows

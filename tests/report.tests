@@ -1,6 +1,7 @@
-import corners { Cross, Fraction, Position, Problem, Survey }
+import corners { Cross, Fraction, Line, Position, Problem, Survey }
 import corners/length { parse_length }
-import ../helpers { at, is_mislabeled, tie }
+import ../helpers { at, is_mislabeled, line, tie }
+import ./kinds { along, range_line, survey_of, with_own_method }
 
 fn section(north: Position, west: Position, record: Int) -> Survey {
   var survey = Survey()
@@ -108,4 +109,50 @@ test "a corner's name can't add a line to the report" {
   survey.add_found("B", at(0, 8000))
   survey.add_lost("X\nforged", :single(tie("A\nforged", 1), tie("B", 1)))
   expect not survey.restore().report().lines().any(line => line.trim().starts_with("forged"))
+}
+
+test "a corner's working begins with the legs to each chosen control that's beyond the next corner" {
+  report = along(range_line()).restore().report()
+  expect report.contains("""
+    1. S, by single proportion
+       Control  Corner  Status  Northing  Easting  Record distance
+       From     A       found   0         0        80 ch
+       To       B       found   15958     158      78 ch
+
+       Record to A          4000 + 4000 = 8000 (80 ch)
+       Record to B          4000 + 3800 = 7800 (78 ch)
+       Record length        8000 + 7800 = 15800 (158 ch)
+    """)
+  expect report.count("Record to") == 2
+  expect along(line(:boundary, :south, "B 38 Q 40 S 40 P 40 A")).restore().report() == report
+}
+
+test "a method of your own has no legs to add" {
+  survey = with_own_method(:single(tie("A", 7900), tie("B", 7900)))
+  expect not survey.restore().report().contains("Record to")
+}
+
+test "the legs run outward, in the order of the table, and are written like the other sums" {
+  var survey = survey_of(
+    [
+      line(:interior, :north, "S 10 a 20 b 30.005 X 0.2 c 0.3 N"),
+      line(:interior, :west, "E 50 X 15 d 25 W"),
+    ],
+    ["X section", "S -60 0", "N 0.5 0", "E 0 50", "W 0 -40"],
+  )
+  for corner in ["a", "b", "c", "d"] { survey.add_lost_by_kind(corner, :quarter) }
+  expect survey.restore().report().contains("""
+
+       Record to S                    (3000 1/2) + 2000 + 1000 = 6000 1/2 (60 ch 1/2 lk)
+       Record to N                    20 + 30 = 50
+       Record to W                    1500 + 2500 = 4000 (40 ch)
+       Record length, south to north  (6000 1/2) + 50 = 6050 1/2 (60 ch 50 1/2 lk)
+    """)
+}
+
+test "a name is quoted in the label of its legs, and can't forge a line there" {
+  (name, shown) = each(("", `""`), ("A ", `"A "`), ("A\nB", "A\u{fffd}B"))
+  var survey = along(Line { ..range_line(), first: name })
+  survey.add_found(name, at(0, 0))
+  expect survey.restore().report().contains("\n   Record to {shown}  ")
 }
