@@ -133,7 +133,14 @@ pub fn Survey.add_lost_by_kind(edit self, corner: Str, kind: Kind) fails Problem
 }
 
 // Adds a record line. A corner may be on one north-south line and one east-west line, once each.
-pub fn Survey.add_line(edit self, line: Line) fails Problem { @record.add(line) }
+pub fn Survey.add_line(edit self, line: Line) fails Problem {
+  claim succeeds == (old @record).has_room_for(line)
+  claim if fails problem { (old @record).is_fault_of(line, problem) }
+  claim if succeeds { @record.is_with(line, old @record) } else { identical(self, old self) }
+  claim identical(self, Survey { ..old self, record: @record })
+
+  @record.add(line)
+}
 
 pub fn Survey.has(self, corner: Str) -> Bool { @found.has(corner) or @all_lost.has(corner) }
 

@@ -48,6 +48,10 @@ Record is Equal
 pub fn Record.new() -> Record { Record { places: Map() } }
 
 pub fn Record.add(edit self, line: Line) fails Problem {
+  claim succeeds == (old self).has_room_for(line)
+  claim if fails problem { (old self).is_fault_of(line, problem) }
+  claim if succeeds { @is_with(line, old self) } else { identical(self, old self) }
+
   if line.legs.is_empty() { fail Problem { corner: line.first, reason: :no_leg } }
   for leg in line.legs {
     if not leg.record.is_positive() {
@@ -57,7 +61,13 @@ pub fn Record.add(edit self, line: Line) fails Problem {
 
   (corners, axis) = (line.corners(), line.direction.axis)
   var seen = Set<Text>()
-  for corner in corners {
+  for at, corner in corners {
+    invariant every name: Text { seen.has(name) == corners[..at].has(name) }
+    invariant every i in 0..at { not @places.has((corners[i], axis)) }
+    invariant every i in 0..at {
+      every j in 0..i { corners[i] != corners[j] }
+    }
+
     if seen.has(corner) { fail Problem { corner, reason: :twice_on_line } }
     if @places.has((corner, axis)) { fail Problem { corner, reason: :already_on_line(axis) } }
     seen.add(corner)
@@ -70,6 +80,17 @@ pub fn Record.add(edit self, line: Line) fails Problem {
   }))
 
   for at, corner in corners {
+    invariant every i in 0..at {
+      @places.get((corners[i], axis)) is some(place) and place.is_at(line, i)
+    }
+
+    invariant every name: Text {
+      every other: Axis {
+        (other == axis and corners[..at].has(name))
+          or @places.get((name, other)) == (old @places).get((name, other))
+      }
+    }
+
     ahead = Stretch { all: onward, start: at, end: count }
     behind = Stretch { all: back, start: count - at, end: count }
     (forward, backward) = if line.direction.is_forward { (ahead, behind) } else { (behind, ahead) }
@@ -89,5 +110,97 @@ pub fn Record.outward(self, corner: Str, direction: Direction) -> Stretch? {
 }
 
 fn Line.corners(self) -> List<Text> {
+  claim result.size == @legs.size + 1 and every at, corner in result { corner == @corner_at(at) }
+
   List.filled_by(@legs.size + 1, at => if at == 0 { @first } else { @legs[at - 1].corner })
+}
+
+// The rest is for claims, and is never compiled.
+
+pub spec fn Line.corner_at(self, at: Int) -> Text {
+  if 1 <= at <= @legs.size { @legs[at - 1].corner } else { @first }
+}
+
+pub spec fn Line.covers(self, corner: Text, axis: Axis) -> Bool {
+  @direction.axis == axis and any at in 0..=@legs.size { @corner_at(at) == corner }
+}
+
+// These are the legs from the line's corner number `at` back to its first.
+pub spec fn Line.leads_back(self, at: Int, legs: [Leg]) -> Bool {
+  0 <= at <= @legs.size and legs.size == at and every step, leg in legs {
+    leg.record == @legs[at - 1 - step].record and leg.corner == @corner_at(at - 1 - step)
+  }
+}
+
+pub spec fn opposite(direction: Direction) -> Direction {
+  match direction {
+    :north => :south
+    :south => :north
+    :east => :west
+    :west => :east
+  }
+}
+
+pub spec fn Record.legs_from(self, corner: Text, direction: Direction) -> [Leg] {
+  place = @places.get((corner, direction.axis)) else return []
+  place.legs_toward(direction)
+}
+
+pub spec fn Record.class_toward(self, corner: Text, direction: Direction) -> LineClass? {
+  @places.get((corner, direction.axis))?.class
+}
+
+spec fn Place.legs_toward(self, direction: Direction) -> [Leg] {
+  if direction is :north | :east { @forward.legs() } else { @backward.legs() }
+}
+
+// This is the place of the line's corner number `at`.
+spec fn Place.is_at(self, line: Line, at: Int) -> Bool {
+  @class == line.class
+    and line.leads_back(at, @legs_toward(opposite(line.direction)))
+    and @legs_toward(line.direction) == line.legs[at..]
+}
+
+// Following the record either way from any of the line's corners gives the rest of its legs.
+pub spec fn Record.has_line(self, line: Line) -> Bool {
+  every at in 0..=line.legs.size {
+    @places.get((line.corner_at(at), line.direction.axis)) is some(place) and place.is_at(line, at)
+  }
+}
+
+// The record has this line, and is otherwise the same as `earlier`.
+pub spec fn Record.is_with(self, line: Line, earlier: Record) -> Bool {
+  @has_line(line) and every corner: Text {
+    every axis: Axis {
+      line.covers(corner, axis) or @places.get((corner, axis)) == earlier.places.get((corner, axis))
+    }
+  }
+}
+
+pub spec fn Record.has_room_for(self, line: Line) -> Bool {
+  line.legs.size > 0
+    and (every leg in line.legs { leg.record.is_positive() })
+    and every at in 0..=line.legs.size {
+      @class_toward(line.corner_at(at), line.direction) is none
+        and every earlier in 0..at { line.corner_at(earlier) != line.corner_at(at) }
+    }
+}
+
+// The problem is true of this line, and of the corner that it names.
+pub spec fn Record.is_fault_of(self, line: Line, problem: Problem) -> Bool {
+  corner = problem.corner
+  match problem.reason {
+    :no_leg => line.legs.size == 0 and line.first == corner
+    :leg_not_positive => any leg in line.legs {
+      leg.corner == corner and not leg.record.is_positive()
+    }
+    :twice_on_line => any at in 0..=line.legs.size {
+      any earlier in 0..at {
+        line.corner_at(at) == corner and line.corner_at(earlier) == corner
+      }
+    }
+    :already_on_line(axis) =>
+      line.covers(corner, axis) and @class_toward(corner, line.direction) is not none
+    else => false
+  }
 }
