@@ -11,7 +11,7 @@ part proofs/corners
 import graph
 import ./flags { flagged_figures, is_flagged }
 import ./fraction
-import ./kinds as ranks { choose_method }
+import ./kinds as ranks { choose_method, is_chosen, is_refused_for }
 import ./lines { Record, Stretch }
 import ./method as methods {
   extends, is_within_controls, obeys, only_one_position_obeys, restore_corner, stays_faulty,
@@ -146,6 +146,8 @@ pub fn Survey.has(self, corner: Str) -> Bool { @found.has(corner) or @all_lost.h
 
 // Restores every lost corner, or fails with the first problem that it meets.
 pub fn Survey.restore(self) -> Plat fails Problem {
+  claim if @plan() fails refusal { fails problem and problem == refusal }
+
   // The order comes from a library that claims nothing of it, so tests have to show that it's
   // valid.
   claim if @plan() returns plan and @order_of_work() returns order and plan.is_valid_order(order) {
@@ -163,11 +165,16 @@ pub fn Survey.restore(self) -> Plat fails Problem {
 }
 
 // Returns the lost corners, each after any of its controls that are lost.
-pub fn Survey.order_of_work(self) -> List<Text> fails Problem { @plan().order_of_work() }
+pub fn Survey.order_of_work(self) -> List<Text> fails Problem {
+  claim if @plan() fails refusal { fails problem and problem == refusal }
+
+  @plan().order_of_work()
+}
 
 // Restores the lost corners in an order of your own, which has to have each of them once, after
 // any of its controls that are lost.
 pub fn Survey.restore_in_order(self, order: [Text]) -> Plat fails Problem {
+  claim if @plan() fails refusal { fails problem and problem == refusal }
   claim if @plan() returns plan {
     succeeds == (plan.is_sound() and plan.is_valid_order(order))
       and if fails problem {
@@ -184,8 +191,17 @@ pub fn Survey.restore_in_order(self, order: [Text]) -> Plat fails Problem {
 
 // Chooses a method for each corner that has a kind, or fails at the first that can't have one.
 internal fn Survey.plan(self) -> Plan fails Problem {
+  claim if succeeds { @is_planned_as(result) }
+  claim if fails problem { @cannot_plan(problem) }
+
   var lost = Map<Text, Method>(), reaches = Map<Text, List<Stretch>>()
   for corner in @all_lost {
+    invariant every name: Text {
+      lost.has(name) == (@all_lost.has(name) and not _rest.has(name))
+    }
+
+    invariant every name, method in lost { @has_method(name, method) }
+
     if @kinds.get(corner) is some(kind) {
       choice = choose_method(corner, kind, @kinds, @record) catch reason {
         fail Problem { corner, reason }
@@ -334,6 +350,28 @@ pub fn Plat.flagged(self) -> List<Text> {
 pub fn Plat.report(self) -> Text { write_report(@restorations, @positions, @reaches) }
 
 // The rest is for claims, and is never compiled.
+
+// The plan has the survey's corners, and each lost one's own method or the one that's chosen for
+// it.
+pub spec fn Survey.is_planned_as(self, plan: Plan) -> Bool {
+  plan.found == @found
+    and (every corner: Text {
+      plan.lost.has(corner) == (@lost.has(corner) or @kinds.has(corner))
+    })
+    and every corner, method in plan.lost { @has_method(corner, method) }
+}
+
+pub spec fn Survey.has_method(self, corner: Text, method: Method) -> Bool {
+  if @kinds.has(corner) {
+    is_chosen(method, corner, @kinds, @record)
+  } else {
+    @lost.get(corner) == method
+  }
+}
+
+pub spec fn Survey.cannot_plan(self, problem: Problem) -> Bool {
+  @kinds.has(problem.corner) and is_refused_for(problem.reason, problem.corner, @kinds, @record)
+}
 
 // All that's promised of a plat's positions and working.
 pub spec fn Plan.is_carried_out_in(self, plat: Plat) -> Bool {
