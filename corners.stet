@@ -11,8 +11,11 @@ part proofs/corners
 import graph
 import ./flags { flagged_figures, is_flagged }
 import ./fraction
-import ./kinds as ranks { choose_method, is_chosen, is_refused_for }
-import ./lines { Record, Stretch }
+import ./kinds as ranks {
+  choose_method, chosen_is_not_refused, is_chosen, is_chosen_alike, is_refused_for,
+  only_one_is_chosen,
+}
+import ./lines { Record, Stretch, keeps_its_lines }
 import ./method as methods {
   extends, is_within_controls, obeys, only_one_position_obeys, restore_corner, stays_faulty,
   stays_sound,
@@ -48,7 +51,7 @@ pub type Survey {
   pub readonly kinds: Map<Text, Kind>,
   // Both sorts, in the order that they were added.
   all_lost: Set<Text>,
-  record: Record,
+  internal record: Record,
 }
   claim every corner, _ in @lost { not @found.has(corner) }
   claim every corner, _ in @kinds { not @found.has(corner) and not @lost.has(corner) }
@@ -81,6 +84,8 @@ pub type Plat {
 Plat is Equal
 
 pub fn Survey.new() -> Survey {
+  claim result.has_lines([])
+
   Survey { found: Map(), lost: Map(), kinds: Map(), all_lost: Set(), record: Record() }
 }
 
@@ -138,6 +143,11 @@ pub fn Survey.add_line(edit self, line: Line) fails Problem {
   claim if fails problem { (old @record).is_fault_of(line, problem) }
   claim if succeeds { @record.is_with(line, old @record) } else { identical(self, old self) }
   claim identical(self, Survey { ..old self, record: @record })
+  claim every earlier: List<Line> {
+    if succeeds and (old self).has_lines(earlier) { @has_lines(earlier + [line]) }
+  } by {
+    keeps_its_lines(old @record, @record, earlier, line)
+  }
 
   @record.add(line)
 }
@@ -350,6 +360,17 @@ pub fn Plat.flagged(self) -> List<Text> {
 pub fn Plat.report(self) -> Text { write_report(@restorations, @positions, @reaches) }
 
 // The rest is for claims, and is never compiled.
+
+pub spec fn Survey.has_lines(self, given: [Line]) -> Bool { @record.is_made_of(given) }
+
+// The two have the same corners and the same record. They may have been added in different orders,
+// since `==` on a Map ignores that.
+pub spec fn Survey.matches(self, other: Survey) -> Bool {
+  @found == other.found
+    and @lost == other.lost
+    and @kinds == other.kinds
+    and @record.matches(other.record)
+}
 
 // The plan has the survey's corners, and each lost one's own method or the one that's chosen for
 // it.

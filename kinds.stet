@@ -1,9 +1,12 @@
 // Chooses the method and the controls of a lost corner that has a kind, from the record lines.
 
-import ./fraction { Fraction, Overflow, Rational, total }
+part proofs/kinds
+
+import ./fraction { Fraction, Overflow, Rational, equal_values_are_equal, total }
 import ./lines { Axis, Direction, Leg, Record, Stretch }
 import ./method { Control, Cross, Method }
 import ./problem { Reason }
+import ./proportion { transitive }
 
 pub type Kind = township | section | quarter | sixteenth
 

@@ -1,5 +1,7 @@
 // The lines of the original record, kept so that they can be followed outward from any corner.
 
+part proofs/lines
+
 import ./fraction { Fraction }
 import ./problem { Problem }
 
@@ -45,7 +47,11 @@ pub type Record { places: Map<(Text, Axis), Place> }
 
 Record is Equal
 
-pub fn Record.new() -> Record { Record { places: Map() } }
+pub fn Record.new() -> Record {
+  claim result.is_made_of([])
+
+  Record { places: Map() }
+}
 
 pub fn Record.add(edit self, line: Line) fails Problem {
   claim succeeds == (old self).has_room_for(line)
@@ -174,6 +180,44 @@ pub spec fn Record.is_with(self, line: Line, earlier: Record) -> Bool {
     every axis: Axis {
       line.covers(corner, axis) or @places.get((corner, axis)) == earlier.places.get((corner, axis))
     }
+  }
+}
+
+// The record has these lines, and no others.
+pub spec fn Record.is_made_of(self, lines: [Line]) -> Bool {
+  opaque
+
+  (every line in lines { @has_line(line) }) and every corner: Text {
+    every axis: Axis {
+      if @places.has((corner, axis)) {
+        any line in lines { line.covers(corner, axis) }
+      }
+    }
+  }
+}
+
+// Following the two records gives the same legs, from any corner and in any direction.
+pub spec fn Record.matches(self, other: Record) -> Bool {
+  every corner: Text {
+    every direction: Direction {
+      @class_toward(corner, direction) == other.class_toward(corner, direction)
+        and @legs_from(corner, direction) == other.legs_from(corner, direction)
+    }
+  }
+}
+
+// This is the other line, given from its far end.
+pub spec fn Line.reverses(self, other: Line) -> Bool {
+  @direction == opposite(other.direction)
+    and @class == other.class
+    and @first == other.corner_at(other.legs.size)
+    and other.leads_back(other.legs.size, @legs)
+}
+
+// Each of these lines is one of the others, given from either end.
+pub spec fn are_among(lines: [Line], others: [Line]) -> Bool {
+  every line in lines {
+    any other in others { line == other or line.reverses(other) }
   }
 }
 

@@ -1,14 +1,17 @@
 // Laws that compare several calls. This file is only here for its proofs.
 
-import ./corners { Cross, Plan, Plat, Position, Restoration, Survey, flagged_among, follows }
+import ./corners {
+  Cross, Line, Plan, Plat, Position, Restoration, Survey, both_have_plans, flagged_among, follows,
+  plan_has_the_method, same_plans,
+}
 import ./flags { is_flagged, is_near_record, unflagged_is_near }
+import ./lines { are_among, same_lines_match }
 import ./method { only_one_labeling_is_sound, share_controls, share_labels }
 
 // Restoring the same corners in any valid order gives the same positions, whether the caller or the
-// package chooses the order. The two surveys may have had their corners added in different orders
-// too, since `==` on a Map ignores that.
+// package chooses the order.
 pub proof fn order_makes_no_difference(a: Survey, b: Survey, a_order: [Text], b_order: [Text]) {
-  require a.found == b.found, a.lost == b.lost
+  require a.matches(b)
   claim if a.restore_in_order(a_order) returns one and b.restore_in_order(b_order) returns other {
     one.positions == other.positions
   }
@@ -21,30 +24,55 @@ pub proof fn order_makes_no_difference(a: Survey, b: Survey, a_order: [Text], b_
     one.positions == other.positions
   }
 
-  prove every positions: Map<Text, Position> {
-    a.plan().is_solved_by(positions) == b.plan().is_solved_by(positions)
-  } by {
-    same_solutions(a.plan(), b.plan(), positions)
-    same_solutions(b.plan(), a.plan(), positions)
+  if a.plan() returns a_plan and b.plan() returns b_plan {
+    same_plans(a, b, a_plan, b_plan)
+    prove every positions: Map<Text, Position> {
+      a_plan.is_solved_by(positions) == b_plan.is_solved_by(positions)
+    } by {
+      same_solutions(a_plan, b_plan, positions)
+      same_solutions(b_plan, a_plan, positions)
+    }
   }
 }
 
-// If one order of work succeeds then so does every valid one, in a survey that has the same
-// corners.
-pub proof fn every_valid_order_succeeds(a: Survey, b: Survey, a_order: [Text], b_order: [Text]) {
-  require a.found == b.found, a.lost == b.lost, b.plan().is_valid_order(b_order)
-  claim if a.restore_in_order(a_order) succeeds { b.restore_in_order(b_order) succeeds }
-  claim if a.restore() succeeds { b.restore_in_order(b_order) succeeds }
+// Two surveys match, for the laws on either side of this one, if they were given the same corners
+// and the same lines, in any order and from either end.
+pub proof fn lines_may_be_given_any_way(a: Survey, b: Survey, a_lines: [Line], b_lines: [Line]) {
+  require a.found == b.found, a.lost == b.lost, a.kinds == b.kinds
+  require a.has_lines(a_lines), b.has_lines(b_lines)
+  require are_among(a_lines, b_lines), are_among(b_lines, a_lines)
+  claim a.matches(b)
 
-  prove every positions: Map<Text, Position> {
-    if a.plan().is_soundly_solved_by(positions) { b.plan().is_soundly_solved_by(positions) }
-  } by {
-    same_solutions(a.plan(), b.plan(), positions)
+  same_lines_match(a.record, b.record, a_lines, b_lines)
+}
+
+// If one order of work succeeds then so does every valid one, in a survey that matches.
+pub proof fn every_valid_order_succeeds(a: Survey, b: Survey, a_order: [Text], b_order: [Text]) {
+  require a.matches(b)
+  claim if a.plan() succeeds { b.plan() succeeds }
+  claim if b.plan() returns plan and plan.is_valid_order(b_order) {
+    if a.restore_in_order(a_order) succeeds { b.restore_in_order(b_order) succeeds }
+  }
+
+  claim if b.plan() returns plan and plan.is_valid_order(b_order) {
+    if a.restore() succeeds { b.restore_in_order(b_order) succeeds }
+  }
+
+  if a.plan() returns a_plan {
+    if b.plan() fails problem { both_have_plans(a, b, a_plan, problem) }
+    if b.plan() returns b_plan {
+      same_plans(a, b, a_plan, b_plan)
+      prove every positions: Map<Text, Position> {
+        if a_plan.is_soundly_solved_by(positions) { b_plan.is_soundly_solved_by(positions) }
+      } by {
+        same_solutions(a_plan, b_plan, positions)
+      }
+    }
   }
 }
 
 // Of the 24 ways to label four controls, at most one is ever accepted, whatever the record
-// distances and the order of work.
+// distances and the order of work, and whether the controls were given or chosen.
 pub proof fn only_one_labeling_is_accepted(
   a: Survey,
   b: Survey,
@@ -54,7 +82,7 @@ pub proof fn only_one_labeling_is_accepted(
   cross: Cross,
   relabeled: Cross,
 ) {
-  require a.lost.get(corner) == :double(cross), b.lost.get(corner) == :double(relabeled)
+  require a.has_method(corner, :double(cross)), b.has_method(corner, :double(relabeled))
   claim if a.restore_in_order(a_order) returns one and b.restore_in_order(b_order) returns other {
     if share_controls(cross, one.positions, relabeled, other.positions) {
       share_labels(cross, relabeled)
@@ -67,16 +95,20 @@ pub proof fn only_one_labeling_is_accepted(
     }
   }
 
-  prove every one: Map<Text, Position> {
-    every other: Map<Text, Position> {
-      if a.plan().is_soundly_solved_by(one)
-          and b.plan().is_soundly_solved_by(other)
-          and share_controls(cross, one, relabeled, other) {
-        share_labels(cross, relabeled)
+  if a.plan() returns a_plan and b.plan() returns b_plan {
+    plan_has_the_method(a, a_plan, corner, :double(cross))
+    plan_has_the_method(b, b_plan, corner, :double(relabeled))
+    prove every one: Map<Text, Position> {
+      every other: Map<Text, Position> {
+        if a_plan.is_soundly_solved_by(one)
+            and b_plan.is_soundly_solved_by(other)
+            and share_controls(cross, one, relabeled, other) {
+          share_labels(cross, relabeled)
+        }
       }
+    } by {
+      only_one_labeling_is_sound(cross, one, relabeled, other)
     }
-  } by {
-    only_one_labeling_is_sound(cross, one, relabeled, other)
   }
 }
 
@@ -87,13 +119,15 @@ pub proof fn flags_follow_the_rule(survey: Survey, order: [Text]) {
     plat.flagged() == flagged_by_rule(survey.plan(), order, plat.positions)
   }
 
-  prove every plat: Plat {
-    if follows(plat.restorations, order) and survey.plan().is_worked_in(plat.restorations) {
-      flagged_among(plat.restorations, plat.positions)
-        == flagged_by_rule(survey.plan(), order, plat.positions)
+  if survey.plan() returns plan {
+    prove every plat: Plat {
+      if follows(plat.restorations, order) and plan.is_worked_in(plat.restorations) {
+        flagged_among(plat.restorations, plat.positions)
+          == flagged_by_rule(plan, order, plat.positions)
+      }
+    } by {
+      flagged_in_order(plan, order, plat.restorations, plat.positions)
     }
-  } by {
-    flagged_in_order(survey.plan(), order, plat.restorations, plat.positions)
   }
 }
 

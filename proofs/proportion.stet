@@ -7,7 +7,7 @@ proof fn same_sign(a: Rational, b: Rational) {
   claim (a.top > 0) == (b.top > 0)
 }
 
-proof fn transitive(a: Rational, b: Rational, c: Rational) {
+pub proof fn transitive(a: Rational, b: Rational, c: Rational) {
   require a.equals(b), b.equals(c)
   claim a.equals(c)
 }
