@@ -1,11 +1,12 @@
-// Laws that compare several calls. This file is only here for its proofs.
+// Laws that compare several calls, or rule out a harm. This file is only here for its proofs.
 
 import ./corners {
-  Cross, Line, Plan, Plat, Position, Restoration, Survey, both_have_plans, flagged_among, follows,
-  plan_has_the_method, same_plans,
+  Control, Cross, Direction, Line, Plan, Plat, Position, Restoration, Survey, both_have_plans,
+  flagged_among, follows, plan_has_the_method, same_plans,
 }
 import ./flags { is_flagged, is_near_record, unflagged_is_near }
-import ./lines { are_among, same_lines_match }
+import ./kinds { controls_outrank, is_control, length_of, rank_number }
+import ./lines { Leg, are_among, same_lines_match }
 import ./method { only_one_labeling_is_sound, share_controls, share_labels }
 
 // Restoring the same corners in any valid order gives the same positions, whether the caller or the
@@ -139,6 +140,62 @@ pub proof fn no_blunder_goes_unflagged(plan: Plan, positions: Map<Text, Position
   } by {
     if not is_flagged(method, positions) { unflagged_is_near(positions[corner], method, positions) }
   }
+}
+
+// Whatever the ranks say, a chosen control is straight along one of its corner's lines, at the sum
+// of the legs, and there's nothing but lost corners on the way.
+pub proof fn no_found_corner_is_passed(survey: Survey, plan: Plan, corner: Text) {
+  require survey.is_planned_as(plan), survey.kinds.has(corner)
+  claim every tie in plan.lost[corner].ties() {
+    any direction: Direction {
+      is_in_reach(survey, tie, survey.record.legs_from(corner, direction))
+    }
+  }
+
+  prove every tie: Control {
+    every direction: Direction {
+      if is_control(tie, corner, direction, survey.kinds, survey.record) {
+        is_in_reach(survey, tie, survey.record.legs_from(corner, direction))
+      }
+    }
+  } by {
+    control_is_in_reach(survey, tie, corner, direction)
+  }
+}
+
+// A cycle always has a corner with a method of its own.
+pub proof fn chosen_controls_form_no_cycle(survey: Survey, plan: Plan, cycle: [Text]) {
+  require survey.is_planned_as(plan), cycle.size > 0
+  require every at, corner in cycle {
+    plan.lost.get(corner) is some(method)
+      and method.has_control(cycle[if at + 1 < cycle.size { at + 1 } else { 0 }])
+  }
+
+  claim any corner in cycle { survey.lost.has(corner) }
+
+  // The highest corner on the cycle would need a control that's higher still.
+  ranks = cycle.map(corner => rank_number(corner, survey.kinds, survey.record))
+  if ranks.find_min_by(rank => rank) is some(at) and survey.kinds.has(cycle[at]) {
+    next = if at + 1 < cycle.size { at + 1 } else { 0 }
+    controls_outrank(plan.lost[cycle[at]], cycle[at], survey.kinds, survey.record)
+    prove ranks[next] < ranks[at]
+  }
+}
+
+spec fn is_in_reach(survey: Survey, control: Control, outward: [Leg]) -> Bool {
+  any last in 0..outward.size {
+    outward[last].corner == control.corner
+      and control.record.value().equals(length_of(outward[..last + 1]))
+      and every leg in outward[..last] {
+        survey.has(leg.corner) and not survey.found.has(leg.corner)
+      }
+  }
+}
+
+proof fn control_is_in_reach(survey: Survey, control: Control, corner: Text, direction: Direction) {
+  require is_control(control, corner, direction, survey.kinds, survey.record),
+    survey.kinds.has(corner)
+  claim is_in_reach(survey, control, survey.record.legs_from(corner, direction))
 }
 
 proof fn flagged_in_order(

@@ -76,3 +76,15 @@ pub proof fn chosen_is_not_refused(
     cases direction
   }
 }
+
+pub proof fn controls_outrank(
+  method: Method,
+  corner: Text,
+  kinds: Map<Text, Kind>,
+  record: Record,
+) {
+  require is_chosen(method, corner, kinds, record)
+  claim every tie in method.ties() {
+    rank_number(tie.corner, kinds, record) < rank_number(corner, kinds, record)
+  }
+}
