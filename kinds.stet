@@ -6,7 +6,6 @@ import ./fraction { Fraction, Overflow, Rational, equal_values_are_equal, total 
 import ./lines { Axis, Direction, Leg, Record, Stretch }
 import ./method { Control, Cross, Method }
 import ./problem { Reason }
-import ./proportion { transitive }
 
 pub type Kind = township | section | quarter | sixteenth
 

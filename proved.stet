@@ -176,9 +176,7 @@ pub proof fn chosen_controls_form_no_cycle(survey: Survey, plan: Plan, cycle: [T
   // The highest corner on the cycle would need a control that's higher still.
   ranks = cycle.map(corner => rank_number(corner, survey.kinds, survey.record))
   if ranks.find_min_by(rank => rank) is some(at) and survey.kinds.has(cycle[at]) {
-    next = if at + 1 < cycle.size { at + 1 } else { 0 }
     controls_outrank(plan.lost[cycle[at]], cycle[at], survey.kinds, survey.record)
-    prove ranks[next] < ranks[at]
   }
 }
 

@@ -54,7 +54,6 @@ proof fn only_one_is_at_end(a: Control, b: Control, legs: [Leg]) {
   require is_at_end(a, legs), is_at_end(b, legs)
   claim a == b
 
-  transitive(a.record.value(), length_of(legs), b.record.value())
   equal_values_are_equal(a.record, b.record)
 }
 
@@ -67,14 +66,6 @@ pub proof fn chosen_is_not_refused(
 ) {
   require is_chosen(method, corner, kinds, record)
   claim not is_refused_for(reason, corner, kinds, record)
-
-  prove every direction: Direction {
-    if needs(corner, direction, kinds, record) {
-      not length_of(legs_to_control(corner, direction, kinds, record)).overflows()
-    }
-  } by {
-    cases direction
-  }
 }
 
 pub proof fn controls_outrank(

@@ -6,8 +6,6 @@ part of lines
 pub proof fn keeps_its_lines(earlier: Record, later: Record, lines: [Line], line: Line) {
   require earlier.is_made_of(lines), earlier.has_room_for(line), later.is_with(line, earlier)
   claim later.is_made_of(lines + [line])
-
-  prove every each in lines { later.has_line(each) }
 }
 
 pub proof fn same_lines_match(a: Record, b: Record, a_lines: [Line], b_lines: [Line]) {
@@ -23,6 +21,7 @@ pub proof fn same_lines_match(a: Record, b: Record, a_lines: [Line], b_lines: [L
       is_in_both(a, b, a_lines, b_lines, corner, direction)
     }
 
+    // The same argument the other way shows that b has no line that a lacks.
     if b.places.has((corner, direction.axis)) {
       is_in_both(b, a, b_lines, a_lines, corner, direction)
     }
@@ -47,7 +46,6 @@ proof fn is_in_both(
   if a_lines.first_where(each => each.covers(corner, direction.axis)) is some(line) {
     if b_lines.first_where(each => line == each or line.reverses(each)) is some(other) {
       if line.reverses(other) { has_the_reverse(b, line, other) }
-      prove b.has_line(line)
       one_line_one_place(a, b, line, corner, direction)
     }
   }
@@ -59,31 +57,10 @@ proof fn has_the_reverse(record: Record, line: Line, other: Line) {
 
   count = line.legs.size
   prove every at in 0..=count { line.corner_at(at) == other.corner_at(count - at) }
-  prove every at in 0..=count {
-    record.places.get((line.corner_at(at), line.direction.axis)) is some(place)
-      and place.is_at(line, at)
-  } by {
-    place_from_the_far_end(
-      record.places[(other.corner_at(count - at), other.direction.axis)],
-      line,
-      other,
-      at,
-    )
-  }
-}
-
-proof fn place_from_the_far_end(place: Place, line: Line, other: Line, at: Int) {
-  require line.reverses(other), 0 <= at <= line.legs.size, place.is_at(other, line.legs.size - at)
-  claim place.is_at(line, at)
-
-  prove line.leads_back(at, other.legs[line.legs.size - at..])
-  prove place.legs_toward(line.direction) == line.legs[at..]
 }
 
 proof fn one_line_one_place(a: Record, b: Record, line: Line, corner: Text, direction: Direction) {
   require a.has_line(line), b.has_line(line), line.covers(corner, direction.axis)
   claim a.class_toward(corner, direction) == b.class_toward(corner, direction)
   claim a.legs_from(corner, direction) == b.legs_from(corner, direction)
-
-  prove direction == line.direction or direction == opposite(line.direction)
 }

@@ -7,7 +7,7 @@ proof fn same_sign(a: Rational, b: Rational) {
   claim (a.top > 0) == (b.top > 0)
 }
 
-pub proof fn transitive(a: Rational, b: Rational, c: Rational) {
+proof fn transitive(a: Rational, b: Rational, c: Rational) {
   require a.equals(b), b.equals(c)
   claim a.equals(c)
 }
