@@ -1,6 +1,6 @@
 # corners
 
-A Stet package that restores lost survey corners by single and double proportionate measurement, in exact fractions of a link. Give it the found corners' measured positions, and each lost corner's controls and record distances. It orders the work, and returns each position with its working and a report for the examiner.
+A Stet package that restores lost survey corners by single and double proportionate measurement, in exact fractions of a link. Give it the found corners' measured positions, and each lost corner's controls and record distances, or else the record lines to choose those from. It orders the work, and returns each position with its working and a report for the examiner.
 
 Add it to a program with `stet add DIR survey/corners`, where DIR is this folder.
 
@@ -33,6 +33,8 @@ Every length is a `Fraction` of links, at 100 to a chain. A position is a northi
 | `survey.add_found(name, position)` | Adds a corner whose monument was found. |
 | `survey.add_lost(name, :single(a, b))` | Adds a corner on the line between two controls. A `Control` is a corner's name, and the record distance between it and the lost corner. It may be lost too. |
 | `survey.add_lost(name, :double(Cross { north, south, east, west }))` | Adds a corner that has a control in each direction. |
+| `survey.add_lost_by_kind(name, :section)` | Adds a corner whose method and controls are chosen from the record lines. Its kind is `:township`, `:section`, `:quarter` or `:sixteenth`. |
+| `survey.add_line(Line { direction, class, first, legs })` | Adds a record line, which runs `:north`, `:south`, `:east` or `:west` from its first corner, and is a township `:boundary` or an `:interior` line. A `Leg` is a record distance and the next corner. |
 | `survey.restore()` | Returns a `Plat`, with every corner's `positions` and each lost corner's working in `restorations`. |
 | `survey.order_of_work()`, `survey.restore_in_order(names)` | The two halves of `restore`, for working in an order of your own. |
 | `plat.flagged()` | Returns the names of the corners that may hide a blunder, each once, in the order of work. |
@@ -40,7 +42,7 @@ Every length is a `Fraction` of links, at 100 to a chain. A position is a northi
 | `chains(40, 12)`, `parse_length("40 ch 12 1/2 lk")`, `format_length(links)` | Make, read and write lengths. `parse_length` also reads decimals, as in `79.96 ch`. If the chains are negative, the links count away from zero, so `chains(-40, 12)` and `chains(-40, -12)` are both -40 ch 12 lk. Otherwise they're added, so `chains(40, -12)` is 39 ch 88 lk. |
 | `Fraction(1, 3)` | Makes a fraction, which has `plus`, `minus`, `times`, `over`, `is_zero` and `is_less_than`. A denominator or a divisor of 0 panics. |
 
-A survey that can't be restored fails with a `Problem`, which names the corner and the reason: a cycle, a missing or repeated control, a record distance that isn't positive, a single proportion's controls that coincide, opposite controls that are the wrong way round, controls that seem to be mislabeled, or a fraction whose numerator or denominator needs more than 128 bits.
+A survey that can't be restored fails with a `Problem`, which names the corner and the reason: a cycle, a missing or repeated control, a record distance that isn't positive, a single proportion's controls that coincide, opposite controls that are the wrong way round, controls that seem to be mislabeled, a corner that the record lines don't settle, or a fraction whose numerator or denominator needs more than 128 bits.
 
 Names are exact, and are never trimmed. In the report and in a refusal's text, a name is put in double quotes if it's empty, or begins or ends with white space.
 
@@ -50,7 +52,61 @@ A corner is *flagged* if a measured figure differs from its record length by mor
 
     Check: the measured length differs from the record by more than 5%.
 
+## Choosing controls from the record lines
+Give the record once, and each lost corner's kind. Lines and corners may be added in any order, and a line may start from either end.
+
+```stet
+import survey/corners { Leg, Line, Position, Survey }
+import survey/corners/length { chains, format_length }
+
+fn main() {
+  var survey = Survey()
+  survey.add_line(Line {
+    direction: :north,
+    class: :boundary,
+    first: "A",
+    legs: [
+      Leg { record: chains(40), corner: "P" },
+      Leg { record: chains(40), corner: "S" },
+      Leg { record: chains(40), corner: "Q" },
+      Leg { record: chains(38), corner: "B" },
+    ],
+  })
+
+  survey.add_found("A", Position { northing: chains(0), easting: chains(0) })
+  survey.add_found("B", Position { northing: chains(159, 58), easting: chains(1, 58) })
+  survey.add_lost_by_kind("P", :quarter)
+  survey.add_lost_by_kind("S", :section)
+  survey.add_lost_by_kind("Q", :quarter)
+
+  plat = survey.restore()  // S from A and B, then P from A and S, and Q from S and B.
+  Console.print(format_length(plat.positions["S"].northing))  // 80 ch 80 lk
+  Console.print(plat.report())
+}
+```
+
+A corner may be on one north-south line and one east-west line, once each, so give a long line whole and not in pieces. `add_line` refuses a line that breaks this, has no leg, or has a leg that isn't more than 0, and leaves the survey unchanged.
+
+| Rank | Corner | Method |
+|-|-|-|
+| 1, the highest | Township | Double proportion, along its two lines |
+| 2 | Section, on a boundary line | Single proportion, along that line |
+| 3 | Any other section | Double proportion |
+| 4 | Quarter | Single proportion, along its line |
+| 5 | Sixteenth | Single proportion, along its line |
+
+In each direction that's needed, the control is the first corner along the line that isn't a lost one of the same rank or lower. So a found corner is never passed. Nor is a lost corner that has a method of its own, or a name that was never added, which is then refused. A control's record distance is the sum of the legs to it, and a single proportion runs from its south or west control. The corner is then treated just as if you had given that method. In the report, its working begins with a row for each control that's more than one leg away:
+
+    Record to A          4000 + 4000 = 8000 (80 ch)
+    Record to B          4000 + 3800 = 7800 (78 ch)
+
+If the record doesn't settle a corner, restoring or ordering the work fails with the first of these that's true of it. There's no falling back on another method, so **such a corner needs more record, or a method of its own** by `add_lost`.
+- "it's on no record line".
+- "the record gives it two lines to follow", for a section corner on two boundary lines, or a quarter or sixteenth corner on any two lines.
+- "the record has no control north of it", or else south, east or west, where the line ends too soon or is missing.
+
 ## Limits
+- The work of choosing, like the report's rows, grows with the square of a run of lost corners on one line. A grid of 100 by 100 sections with a solid half of its 70,801 corners lost is restored in about 2 s.
 - Record distances are taken as cardinal. A double proportion takes each as running due north-south or east-west, so where a record line is off cardinal, give its cardinal equivalent.
 - Positions are on a plane, with no correction for curvature. A single proportion puts its corner on the straight line between its controls.
 - Near 128 bits, the order of a single proportion's two controls may decide whether it overflows. It never changes the position.
@@ -60,10 +116,12 @@ These slips still pass unnoticed. What's proved is about the names, labels and d
 - Record distances that are wrong but have the right sum, such as 20 and 60 chains given the wrong way round.
 - The wrong corner as a control, or a wrong position for one, if the figures and the labels still fit. A single proportion's direction isn't checked.
 - Wrong labels on controls that lie so far off cardinal that those labels fit best. The right ones are then refused.
+- A method of your own that reaches past a found corner, since it isn't compared with the record lines. A found corner that's left off its line is missed too.
+- The wrong kind for a corner, or the wrong class for a line, if the record still settles it.
 - Names that look alike for another reason than white space at an end, such as O for 0 or a zero-width character.
 
 ## What's proved
-Whenever `restore` or `restore_in_order` returns a plat:
+Whenever `restore` or `restore_in_order` returns a plat, whether its controls were given or chosen:
 - Every lost corner has a position, and no found corner has moved.
 - A single-proportion corner divides both the latitude and the departure between its controls in exactly the record ratio.
 - A double-proportion corner's northing divides the latitude between its north and south controls in exactly their record ratio, and its easting does the same between its east and west controls.
@@ -75,6 +133,7 @@ Whenever `restore` or `restore_in_order` returns a plat:
 - A corner that isn't flagged is within 5% of its record distance from each of its controls. For a double proportion, that's measured along the control's own axis.
 
 An order is *valid* if it has each lost corner once, after its lost controls, and nothing else. A survey is *sound* if, for each lost corner:
+- if it has a kind, the record settles it, and the sum of the legs to each control fits in a fraction;
 - its controls are all in the survey, and none is named twice;
 - its record distances are more than 0;
 - its two controls are apart, or its north control is north of its south one and its east control is east of its west one;
@@ -88,6 +147,14 @@ Then:
 - `restore` never returns a plat for a survey that isn't sound. If `order_of_work` gives it a valid order, it restores every sound survey and refuses only for a true reason. That the order is valid is only tested.
 - Adding a corner is refused exactly when its name is taken, and changes no other corner.
 
+Of record lines and kinds:
+- A line is refused exactly when it breaks a rule above, for a reason that's true of the corner that's named, and then the survey is unchanged. Otherwise all of its legs are kept, in both directions, and no other line changes.
+- A corner that has a kind gets the method for its rank, and any other lost corner keeps its own.
+- A chosen control is the nearest corner on its line that may control, at exactly the sum of the legs. There's never a found corner between it and the lost one.
+- Chosen controls alone never form a cycle.
+- Choosing fails only with the first of the three refusals above that's true of the corner, or with an overflow when a whole sum of legs doesn't fit.
+- Two surveys that were given the same corners and lines, in any order and from either end, get the same methods, and their plats have the same positions.
+
 Arithmetic on fractions is proved to be exact, and to report an overflow only when no 128-bit fraction has the answer's value. `chains` is proved to give the number of links described above.
 
 The proofs rely on the claims of Stet's `big` package and its standard library. They're about calls that end without a panic, so they don't cover running out of memory, or the few explicit panics that mark cases that should be impossible.
@@ -95,6 +162,7 @@ The proofs rely on the claims of Stet's `big` package and its standard library. 
 ## What's only tested
 - That `order_of_work` finds a valid order whenever there is one, and otherwise reports a true cycle. It uses Stet's `graph` package, and is compared with a plain recursion on every way for four corners to control each other, and on larger random surveys. `restore` checks the order on every call, so a bad one would cause a refusal and never a wrong position.
 - The text of the report. A test works random surveys from their reports, and checks each table of controls, each sum, each measured length and each `Check:` line.
+- The `Record to` rows, and that lost corners of both sorts count in the order that they were added. Random grids are compared with a model that steps along each line and gives every method by hand.
 - Reading and writing lengths, that a very long one is read or refused quickly, the wording of each refusal, and the quoting of names.
 
 Random surveys are also compared with a model that shares nothing with the code or its claims. They have whole and fractional links, and corners that are scattered or on cardinal lines.
