@@ -69,9 +69,8 @@ fn main() {
     plat = survey.restore()
     restored = Clock.monotonic()
     report = plat.report()
-    Console.print(
-      "{loss.name}: {survey.kinds.size} of {plat.positions.size} corners restored in {restored - start}"
-    )
+    share = "{survey.kinds.size} of {plat.positions.size}"
+    Console.print("{loss.name}: {share} corners restored in {restored - start}")
     Console.print("  and {report.size} bytes of report in {Clock.monotonic() - restored}")
 
     for corner, position in plat.positions {

@@ -129,7 +129,8 @@ fn Grid.walk(self, from: Spot, direction: Str) -> Walk fails Unsettled {
       "({format_number(Fraction(leg, 4))})"
     })
 
-    row = "Record to {name(spot)} {terms.join(" + ")} = {format_number(record)} ({format_length(record)})"
+    sum = "{terms.join(" + ")} = {format_number(record)} ({format_length(record)})"
+    row = "Record to {name(spot)} {sum}"
     return Walk {
       control: Control { corner: name(spot), record },
       row: if legs.size > 1 { row } else { none },

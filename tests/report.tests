@@ -111,7 +111,7 @@ test "a corner's name can't add a line to the report" {
   expect not survey.restore().report().lines().any(line => line.trim().starts_with("forged"))
 }
 
-test "a corner's working begins with the legs to each chosen control that's beyond the next corner" {
+test "a corner's working begins with the legs to each chosen control that's over one leg away" {
   report = along(range_line()).restore().report()
   expect report.contains("""
     1. S, by single proportion
