@@ -1,5 +1,8 @@
 # Notes
 
+## Open question
+**May the report in feet round the figures of its working?** The ticket on feet asks for two decimals throughout, but rule 7 asks for the figures that were really used, and most proportions don't come to whole hundredths of a foot. Rounded figures don't add up: 1/4 + 1/4 link would read `0.17 + 0.17 = 0.33`, under a heading that calls each figure exact. So rule 7 is kept, and just those figures are given exactly, as in `2666 2/3 ≈ 2666.67`. To have two decimals alone, rule 7 would have to be limited to the report in links, and the heading's "Each is exact" would have to go.
+
 ## Rules that must always hold
 1. A restored corner divides the measured distance between its controlling corners in exactly the record ratio.
 2. A double-proportion corner takes its latitude from the north and south controls and its departure from the east and west controls, never the reverse.
@@ -7,7 +10,7 @@
 4. Restoring the same corners in any valid order gives the same positions.
 5. No corner is restored before the corners that control it, and a cycle is reported.
 6. A fraction whose parts would overflow is reported, never rounded.
-7. The report shows the figures that were really used, so an examiner who works them by hand gets the same position.
+7. The report, in links or in feet, shows the figures that were really used, so an examiner who works them by hand gets the same position.
 8. A sound survey, which needs fitting labels and a record that settles each corner with a kind, is restored in any valid order, and the reason given for a refusal is true.
 9. Of the 24 ways to label four controls, at most one is ever accepted. Controls are never relabeled for the caller.
 10. A corner is flagged exactly when a measured figure differs from its record length by more than a twentieth of that length, and a flag never moves or refuses a corner.
@@ -16,6 +19,8 @@
 13. Positions don't depend on the order of adding lines and corners, or on which end a line starts from.
 14. A corner with a kind is restored by the method for its rank or is refused, and never falls back on another method.
 15. A corner is on at most one north-south line and one east-west line, once each. A line that's refused leaves the survey unchanged.
+16. A length that's read in feet is exact, at 66 to a chain, and gives the same positions, flags and refusals as that length in links.
+17. A length that's written in feet is within half a hundredth of a foot of the true one, however large it is.
 
 ## Other rules
 - The first problem fails the whole survey, so there's never a partial plat. So a mislabeled corner hides any fault of a later one. If there are several cycles, one is reported, with just the corners that are on it.
@@ -26,11 +31,12 @@
 - Lost corners, with methods or kinds, are restored in the order that they were added, except that a corner's lost controls go before it.
 - Overflow is reported if any figure of the working doesn't fit in lowest terms: the record length, the ratio, the measured latitude or departure, the offset or the position.
 - A double proportion's measured lengths are the latitude between its north and south controls, and the departure between its east and west ones.
-- The report rounds one figure: a single proportion's measured length, when that's irrational. It's given to the nearest hundredth of a link, is marked "about", and plays no part in placing the corner.
+- One figure of a report has no exact form: a single proportion's measured length, when that's irrational. The true length is rounded once, to the nearest hundredth of a link or of a foot. It's marked "about", and plays no part in placing the corner.
 - A flag isn't passed on. A corner that's controlled by a flagged one is judged by its own figures.
 - A line is refused for having no leg, then for its first leg that isn't more than 0, and then for its first corner that's repeated or is already on such a line. The refusal names the line's first corner, the corner that the leg ends at, or that corner.
 - Controls are chosen for every corner with a kind, in the order of adding, before the work is ordered. So a corner that the record doesn't settle is reported ahead of a cycle, a fault in your own order or a fault in any corner's working.
 - A sum of legs that overflows is reported at that stage too, even by `order_of_work`, but only if the record gives that corner all of its controls.
 - A method of your own is never compared with the record lines, so it may reach past a found corner.
 - A name on a line that's neither found nor lost is only refused if it's chosen as a control.
-- A length in text needs its unit: ch, chs, chain or chains, and lk, lks, link or links. Its numbers may have any number of digits.
+- A length in text needs its unit: ch, chs, chain or chains, and lk, lks, link or links, or else ft, foot or feet alone. Its numbers may have any number of digits.
+- A length in feet overflows only if it doesn't fit once it's in links. Writing in feet never overflows.
