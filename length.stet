@@ -1,4 +1,4 @@
-// Lengths as surveyors write them, in chains and links.
+// Lengths as surveyors write them, in chains and links, or in feet.
 
 pub module
 
@@ -6,6 +6,7 @@ import big { Integer, Nat }
 import ./fraction { Fraction, Overflow, Rational }
 
 const links_per_chain = 100
+const feet_per_chain = 66
 
 // Returns the number of links in so many chains and links, so `chains(40, 12)` is 4012. If the
 // chains are negative, the links count away from zero whichever sign they have.
@@ -30,7 +31,7 @@ NotALength is Shown {
 data Amount { top: Nat, bottom: Nat }
 
 // Reads chains, links or both, as in "79.96 ch", "12 1/2 lk" or "40 ch 12.5 lk", and returns links.
-// A minus sign at the start applies to the whole length.
+// It also reads feet alone, as in "16.5 ft". A minus sign at the start applies to the whole length.
 pub fn parse_length(text: Str) -> Fraction fails NotALength | Overflow {
   trimmed = text.trim()
   unsigned = trimmed.trim_prefix("-")
@@ -40,6 +41,11 @@ pub fn parse_length(text: Str) -> Fraction fails NotALength | Overflow {
 }
 
 fn read_links(words: [Str]) -> Amount? {
+  if (try words.last()) is "ft" | "foot" | "feet" {
+    feet = try read_number(words[..words.size - 1])
+    return feet.scaled(links_per_chain, feet_per_chain)
+  }
+
   unit_at = words.find_where(word => word is "ch" | "chs" | "chain" | "chains")
     else return read_with_link_unit(words)
 
@@ -79,6 +85,10 @@ fn read_digits(digits: Str) -> Nat? { Nat.parse_decimal(digits, digits.size) }
 
 fn add(a: Amount, b: Amount) -> Amount {
   Amount { top: a.top.mul(b.bottom).add(b.top.mul(a.bottom)), bottom: a.bottom.mul(b.bottom) }
+}
+
+fn Amount.scaled(self, times: u64, over: u64) -> Amount {
+  Amount { top: @top.mul(Nat.from_u64(times)), bottom: @bottom.mul(Nat.from_u64(over)) }
 }
 
 // Writes a number of links exactly, as in "40 ch 12 1/2 lk". `parse_length` reads it back.

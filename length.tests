@@ -81,20 +81,60 @@ test "anything else is refused, and a unit is never guessed" {
     "1 2 lk",
     "1.5 1/2 lk",
     "1e3 lk",
-    "40 ft",
+    "40 m",
   )
   expect parse_length(text) fails NotALength(problem) and problem.text == text
 }
 
+test "feet are read exactly, at 66 to a chain" {
+  expect parse_length("66 ft") == Fraction(100) and parse_length("5280 feet") == Fraction(8000)
+  expect parse_length("1 foot") == Fraction(50, 33) and parse_length("-0.33 ft") == Fraction(-1, 2)
+  expect parse_length("16 1/2 ft") == Fraction(25)
+}
+
+test "feet take each form of number that links do" (number: Number) {
+  (text, feet) = number.written_and_meant()
+  unit = each("ft", "foot", "feet")
+  expect parse_length("{text} {unit}") == feet.times(Fraction(50, 33))
+  expect parse_length(" -{text}  {unit} ") == feet.times(Fraction(-50, 33))
+}
+
+test "feet can't be mixed with chains or links, and are refused like any other length" {
+  text = each(
+    "1 ch 33 ft",
+    "33 ft 2 lk",
+    "5,280 ft",
+    "ft",
+    "33 ft 1 ch",
+    "2 lk 33 ft",
+    "1 ch ft",
+    "1 ft 2 ft",
+    "1/0 ft",
+    "--1 ft",
+    "33ft",
+  )
+  expect parse_length(text) fails NotALength(problem)
+    and "{problem}" == "\"{text}\" isn't a length such as 40.12 ch or 40 ch 12 1/2 lk"
+}
+
 test "a refusal quotes the text, and shows what a length looks like" {
-  expect parse_length("40 ft") fails NotALength(problem)
-    and "{problem}" == `"40 ft" isn't a length such as 40.12 ch or 40 ch 12 1/2 lk`
+  expect parse_length("40 m") fails NotALength(problem)
+    and "{problem}" == `"40 m" isn't a length such as 40.12 ch or 40 ch 12 1/2 lk`
 }
 
 test "a length that needs more than 128 bits is reported" {
   expect parse_length("0.{"0".repeat(37)}1 lk") succeeds
   expect parse_length("0.{"0".repeat(38)}1 lk") fails Overflow {}
   expect parse_length("340282366920938463463374607431768211456 lk") fails Overflow {}
+}
+
+test "a length in feet overflows only if it doesn't fit in links" {
+  // As a number of feet, this one's denominator has over 128 bits.
+  expect parse_length("33/1{"0".repeat(40)} ft") == parse_length("1/2{"0".repeat(38)} lk")
+
+  // As numbers of feet, these fit.
+  expect parse_length("33{"0".repeat(37)} ft") fails Overflow {}
+  expect parse_length("1/{"9".repeat(38)} ft") fails Overflow {}
 }
 
 fn random_digits(edit rng: random.Rng, count: Size) -> Text {
@@ -124,7 +164,8 @@ fn with_long_numbers(form: Str) -> Text {
 
 test "a long number is quickly refused, wherever it is in a length" {
   number = each("A", "0.A", "A.B", "1/A", "A/B", "AB/C", "A/BC", "A B/C")
-  (before, after) = each(("", " lk"), ("-", " ch"), ("1/3 ch ", " lk"), ("", " ch 0.5 lk"))
+  (before, after) =
+    each(("", " lk"), ("-", " ch"), ("1/3 ch ", " lk"), ("", " ch 0.5 lk"), ("", " ft"))
   expect parse_in_time(with_long_numbers("{before}{number}{after}")) fails Overflow {}
 }
 
