@@ -97,6 +97,22 @@ pub fn format_length(links: Fraction) -> Text { "{sign(links)}{magnitude(links).
 // Writes a mixed number, as in "4012 1/2".
 pub fn format_number(number: Fraction) -> Text { "{sign(number)}{magnitude(number).mixed()}" }
 
+// Writes a number of links in feet, to the nearest hundredth, as in "2648.25 ft". A half goes away
+// from zero.
+pub fn format_feet(links: Fraction) -> Text { "{with_two_decimals(hundredths_of_feet(links))} ft" }
+
+fn hundredths_of_feet(links: Fraction) -> Integer {
+  top = links.top().mul_int(100 * feet_per_chain)
+  top.div_rounded(links.bottom().mul_int(links_per_chain), :half_up)
+    else panic("a denominator isn't 0")
+}
+
+fn with_two_decimals(hundredths: Integer) -> Text {
+  (whole, rest) = divide(hundredths.magnitude, Nat.from_u64(100))
+  minus = if hundredths.negative { "-" } else { "" }
+  "{minus}{whole.decimal()}.{rest.decimal().pad_start(2, '0')}"
+}
+
 fn sign(number: Fraction) -> Str {
   if number.is_negative { "-" } else { "" }
 }

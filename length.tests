@@ -187,6 +187,35 @@ test "what's written reads back" (links: Fraction) {
   expect parse_length("{format_number(links)} lk") == links
 }
 
+test "feet are written to the nearest hundredth, and a half goes away from zero" {
+  expect format_feet(Fraction(8000)) == "5280.00 ft" and format_feet(Fraction(1)) == "0.66 ft"
+  expect format_feet(Fraction(1, 4)) == "0.17 ft" and format_feet(Fraction(-1, 4)) == "-0.17 ft"
+  expect format_feet(Fraction(-1, 200)) == "0.00 ft" and format_feet(Fraction(0)) == "0.00 ft"
+  expect format_feet(parse_length("24051 3133163/6397400 lk")) == "15873.98 ft"
+  expect format_feet(parse_length("-0.005 ft")) == "-0.01 ft"
+  expect format_feet(parse_length("999.995 ft")) == "1000.00 ft"
+  expect format_feet(parse_length("999.994{"9".repeat(30)} ft")) == "999.99 ft"
+}
+
+test "a length of any size can be written in feet" {
+  expect format_feet(parse_length("1{"0".repeat(38)} lk")) == "66{"0".repeat(36)}.00 ft"
+  largest = "340282366920938463463374607431768211455"
+  expect format_feet(parse_length("-{largest} lk"))
+    == "-224586362167819385885827240904967019560.30 ft"
+  expect format_feet(parse_length("-1/{largest} lk")) == "0.00 ft"
+}
+
+test "what's written in feet has two decimals, and is within half a hundredth" (links: Fraction) {
+  text = format_feet(links)
+  (whole, some(places)) = text.trim_suffix(" ft").cut('.') else panic("{text} has no point")
+  expect text.ends_with(" ft") and places.size == 2 and text != "-0.00 ft"
+
+  // A link is 66 hundredths of a foot.
+  written = Integer.parse_decimal("{whole}{places}") else panic("{text} isn't in digits")
+  error = written.mul(links.bottom()).sub(links.top().mul_int(66))
+  expect error.abs().mul_int(2).compare(links.bottom()) <= 0
+}
+
 test "no text makes the reader panic" (text: Str) {
   _ = parse_length(text) catch _ { return }
 }
