@@ -32,6 +32,7 @@
 - Overflow is reported if any figure of the working doesn't fit in lowest terms: the record length, the ratio, the measured latitude or departure, the offset or the position.
 - A double proportion's measured lengths are the latitude between its north and south controls, and the departure between its east and west ones.
 - One figure of a report has no exact form: a single proportion's measured length, when that's irrational. The true length is rounded once, to the nearest hundredth of a link or of a foot. It's marked "about", and plays no part in placing the corner.
+- In the report in feet, an operand that two decimals would round is just its exact mixed number, in parentheses. A measured length that's rational, but not in whole hundredths, is written like any other answer, with "≈" and no "about".
 - A flag isn't passed on. A corner that's controlled by a flagged one is judged by its own figures.
 - A line is refused for having no leg, then for its first leg that isn't more than 0, and then for its first corner that's repeated or is already on such a line. The refusal names the line's first corner, the corner that the leg ends at, or that corner.
 - Controls are chosen for every corner with a kind, in the order of adding, before the work is ordered. So a corner that the record doesn't settle is reported ahead of a cycle, a fault in your own order or a fault in any corner's working.

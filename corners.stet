@@ -357,7 +357,13 @@ pub fn Plat.flagged(self) -> List<Text> {
 
 // Lists each restored corner's controls, the record and measured lengths, the ratios and each step
 // of the arithmetic, and a line for each figure that's flagged.
-pub fn Plat.report(self) -> Text { write_report(@restorations, @positions, @reaches) }
+pub fn Plat.report(self) -> Text { write_report(@restorations, @positions, @reaches, :links) }
+
+// The same report, with its coordinates and lengths in feet. They have two decimals, and one that
+// those would round is given exactly too.
+pub fn Plat.report_in_feet(self) -> Text {
+  write_report(@restorations, @positions, @reaches, :feet)
+}
 
 // The rest is for claims, and is never compiled.
 

@@ -141,18 +141,69 @@ fn divide(number: Nat, divisor: Nat) -> (Nat, Nat) {
   (division.quotient, division.remainder)
 }
 
+// What a report's figures are counted in.
+internal type Unit = links | feet
+
+// Writes a number of links exactly, as a number of the unit. Feet have two decimals if that's
+// exact, and are otherwise a mixed number.
+internal fn format_exactly(links: Fraction, unit: Unit) -> Text {
+  match unit {
+    :links => format_number(links)
+    :feet => "{sign(links)}{magnitude(links).in_feet()}"
+  }
+}
+
+// The same, but a mixed number of feet is followed by its two decimals, as in "2666 2/3 ≈ 2666.67".
+internal fn format_figure(links: Fraction, unit: Unit) -> Text {
+  match unit {
+    :links => format_number(links)
+    :feet => with_rounding(format_exactly(links, unit), hundredths_of_feet(links))
+  }
+}
+
+fn Amount.in_feet(self) -> Text {
+  feet = @scaled(feet_per_chain, links_per_chain)
+  (hundredths, rest) = divide(feet.top.mul(Nat.from_u64(100)), feet.bottom)
+  if rest.is_zero() { with_two_decimals(hundredths.to_integer()) } else { feet.mixed() }
+}
+
+fn with_rounding(exact: Str, hundredths: Integer) -> Text {
+  if exact.has('/') { "{exact} ≈ {with_two_decimals(hundredths)}" } else { exact }
+}
+
 // Writes the length of a line, given its latitude and departure. Most such lengths are irrational,
-// and those are given to the nearest hundredth of a link, after the word "about".
-internal fn format_diagonal(latitude: Fraction, departure: Fraction) -> Text {
+// and those are given to the nearest hundredth of the unit, after the word "about".
+internal fn format_diagonal(latitude: Fraction, departure: Fraction, unit: Unit = :links) -> Text {
   (a, b) = (magnitude(latitude), magnitude(departure))
   (rise, run, bottom) = (a.top.mul(b.bottom), b.top.mul(a.bottom), a.bottom.mul(b.bottom))
   square = rise.pow(2).add(run.pow(2))
   root = square.sqrt()
-  if root.pow(2) == square { return Amount { top: root, bottom }.in_chains() }
+  is_rational = root.pow(2) == square
+  match unit {
+    :links => {
+      if is_rational { return Amount { top: root, bottom }.in_chains() }
+      (links, hundredths) = divide(hundredths_of_root(square, bottom), Nat.from_u64(100))
+      (chains, rest) = divide(links, Nat.from_u64(links_per_chain))
+      "about {chains} ch {rest}.{hundredths.decimal().pad_start(2, '0')} lk"
+    }
+    :feet => {
+      hundredths = hundredths_of_root(
+        square.mul(Nat.from_u64(feet_per_chain * feet_per_chain)),
+        bottom.mul(Nat.from_u64(links_per_chain)),
+      ).to_integer()
 
-  // Counting two-hundredths of a link, adding one and halving rounds to the nearest hundredth.
+      if is_rational {
+        return with_rounding(Amount { top: root, bottom }.in_feet(), hundredths)
+      }
+
+      "about {with_two_decimals(hundredths)}"
+    }
+  }
+}
+
+// Returns √square / bottom, to the nearest hundredth.
+fn hundredths_of_root(square: Nat, bottom: Nat) -> Nat {
+  // Counting two-hundredths, adding one and halving rounds to the nearest hundredth.
   halves = divide(square.mul(Nat.from_u64(200 * 200)).sqrt(), bottom).0
-  (links, hundredths) = divide(halves.add(Nat.from_u64(1)).shr(1), Nat.from_u64(100))
-  (chains, rest) = divide(links, Nat.from_u64(links_per_chain))
-  "about {chains} ch {rest}.{hundredths.decimal().pad_start(2, '0')} lk"
+  halves.add(Nat.from_u64(1)).shr(1)
 }

@@ -3,17 +3,26 @@
 import unicode
 import ./flags { flagged_figures }
 import ./fraction { Fraction }
-import ./length { format_diagonal, format_length, format_number }
+import ./length {
+  Unit, format_diagonal, format_exactly, format_figure, format_length, format_number,
+}
 import ./lines { Stretch }
 import ./method { Control, Position, Restoration }
 import ./name { format_name }
 import ./proportion { Proportion }
 
-const preamble = """
-  Corners restored by proportionate measurement, in the order of work.
-  Figures are in links, at 100 to a chain. Each is exact unless it says "about".
+fn preamble(unit: Unit) -> Text {
+  scale = match unit {
+    :links => "links, at 100"
+    :feet => "feet, at 66"
+  }
 
   """
+    Corners restored by proportionate measurement, in the order of work.
+    Figures are in {scale} to a chain. Each is exact unless it says "about".
+
+    """
+}
 
 // `positions` has to have every control of these restorations. `reaches` has the legs to the
 // controls of each corner whose controls were chosen.
@@ -21,15 +30,17 @@ pub fn write_report(
   restorations: [Restoration],
   positions: Map<Text, Position>,
   reaches: Map<Text, List<Stretch>>,
+  unit: Unit,
 ) -> Text {
   lost = Set.of(restorations.map(restored => restored.corner))
-  var report: Text = preamble
+  var report = preamble(unit)
   for at, restored in restorations {
     // Names only go in tables, which replace any character that could forge a line of the report.
     title = "{at + 1}. {format_name(restored.corner)}, by {method_name(restored)} proportion"
     report.add("\n{unicode.format_table([[title]], [])}")
-    report.add(indented_table(control_rows(restored, positions, lost)))
-    report.add("\n{indented_table(leg_rows(restored, reaches) + working_rows(restored))}")
+    report.add(indented_table(control_rows(restored, positions, lost, unit)))
+    working = leg_rows(restored, reaches, unit) + working_rows(restored, unit)
+    report.add("\n{indented_table(working)}")
     report.add(indented_table(check_rows(restored)))
   }
 
@@ -64,6 +75,7 @@ fn control_rows(
   restored: Restoration,
   positions: Map<Text, Position>,
   lost: Set<Text>,
+  unit: Unit,
 ) -> List<List<Text>> {
   var rows: List<List<Text>> = [
     ["Control", "Corner", "Status", "Northing", "Easting", "Record distance"],
@@ -75,8 +87,8 @@ fn control_rows(
       role,
       format_name(corner),
       status,
-      format_number(northing),
-      format_number(easting),
+      format_figure(northing, unit),
+      format_figure(easting, unit),
       format_length(record),
     ])
   }
@@ -85,46 +97,50 @@ fn control_rows(
 }
 
 // Adds up the legs to each chosen control that's more than one leg away.
-fn leg_rows(restored: Restoration, reaches: Map<Text, List<Stretch>>) -> List<List<Text>> {
+fn leg_rows(
+  restored: Restoration,
+  reaches: Map<Text, List<Stretch>>,
+  unit: Unit,
+) -> List<List<Text>> {
   stretches = reaches.get(restored.corner) else return []
   var rows = List<List<Text>>()
   for (_, Control { corner, record }) in listed_controls(restored) {
     stretch = stretches.first_where(each => each.legs().last()?.corner == corner)
       else panic("a chosen control is at the end of a stretch")
     if stretch.legs().size > 1 {
-      sum = stretch.legs().map(leg => operand(leg.record)).join(" + ")
-      rows.push(["Record to {format_name(corner)}", "{sum} = {in_both_units(record)}"])
+      sum = stretch.legs().map(leg => operand(leg.record, unit)).join(" + ")
+      rows.push(["Record to {format_name(corner)}", "{sum} = {with_chains(record, unit)}"])
     }
   }
 
   rows
 }
 
-fn working_rows(restored: Restoration) -> List<List<Text>> {
+fn working_rows(restored: Restoration, unit: Unit) -> List<List<Text>> {
   Restoration { latitude, departure, .. } = restored
   match restored.method {
     :single(from, to) => [
-      record_row("Record length", latitude, from, to),
-      ratio_row("Ratio", latitude, from),
-      measured_row("Measured latitude", latitude),
-      measured_row("Measured departure", departure),
-      diagonal_row(latitude.measured, departure.measured),
-      offset_row("Latitude to corner", latitude),
-      offset_row("Departure to corner", departure),
-      restored_row("Restored northing", latitude),
-      restored_row("Restored easting", departure),
+      record_row("Record length", latitude, from, to, unit),
+      ratio_row("Ratio", latitude, from, unit),
+      measured_row("Measured latitude", latitude, unit),
+      measured_row("Measured departure", departure, unit),
+      diagonal_row(latitude.measured, departure.measured, unit),
+      offset_row("Latitude to corner", latitude, unit),
+      offset_row("Departure to corner", departure, unit),
+      restored_row("Restored northing", latitude, unit),
+      restored_row("Restored easting", departure, unit),
     ]
     :double(cross) => [
-      record_row("Record length, south to north", latitude, cross.south, cross.north),
-      ratio_row("Ratio, from south", latitude, cross.south),
-      measured_row("Measured latitude", latitude),
-      offset_row("Latitude to corner", latitude),
-      restored_row("Restored northing", latitude),
-      record_row("Record length, west to east", departure, cross.west, cross.east),
-      ratio_row("Ratio, from west", departure, cross.west),
-      measured_row("Measured departure", departure),
-      offset_row("Departure to corner", departure),
-      restored_row("Restored easting", departure),
+      record_row("Record length, south to north", latitude, cross.south, cross.north, unit),
+      ratio_row("Ratio, from south", latitude, cross.south, unit),
+      measured_row("Measured latitude", latitude, unit),
+      offset_row("Latitude to corner", latitude, unit),
+      restored_row("Restored northing", latitude, unit),
+      record_row("Record length, west to east", departure, cross.west, cross.east, unit),
+      ratio_row("Ratio, from west", departure, cross.west, unit),
+      measured_row("Measured departure", departure, unit),
+      offset_row("Departure to corner", departure, unit),
+      restored_row("Restored easting", departure, unit),
     ]
   }
 }
@@ -136,45 +152,51 @@ fn check_rows(restored: Restoration) -> List<List<Text>> {
   })
 }
 
-fn record_row(label: Str, working: Proportion, from: Control, to: Control) -> List<Text> {
-  [label, "{operand(from.record)} + {operand(to.record)} = {in_both_units(working.record)}"]
+fn record_row(
+  label: Str,
+  working: Proportion,
+  from: Control,
+  to: Control,
+  unit: Unit,
+) -> List<Text> {
+  sum = "{operand(from.record, unit)} + {operand(to.record, unit)}"
+  [label, "{sum} = {with_chains(working.record, unit)}"]
 }
 
-fn ratio_row(label: Str, working: Proportion, from: Control) -> List<Text> {
-  [label, "{operand(from.record)} ÷ {operand(working.record)} = {working.ratio}"]
+fn ratio_row(label: Str, working: Proportion, from: Control, unit: Unit) -> List<Text> {
+  [label, "{operand(from.record, unit)} ÷ {operand(working.record, unit)} = {working.ratio}"]
 }
 
-fn measured_row(label: Str, working: Proportion) -> List<Text> {
-  [label, "{operand(working.end)} - {operand(working.start)} = {in_both_units(working.measured)}"]
+fn measured_row(label: Str, working: Proportion, unit: Unit) -> List<Text> {
+  difference = "{operand(working.end, unit)} - {operand(working.start, unit)}"
+  [label, "{difference} = {with_chains(working.measured, unit)}"]
 }
 
 // The length isn't used to place the corner, but it's what an examiner compares with the record.
-fn diagonal_row(latitude: Fraction, departure: Fraction) -> List<Text> {
-  formula = "√({operand(latitude)}² + {operand(departure)}²)"
-  ["Measured length", "{formula} = {format_diagonal(latitude, departure)}"]
+fn diagonal_row(latitude: Fraction, departure: Fraction, unit: Unit) -> List<Text> {
+  formula = "√({operand(latitude, unit)}² + {operand(departure, unit)}²)"
+  ["Measured length", "{formula} = {format_diagonal(latitude, departure, unit)}"]
 }
 
-fn offset_row(label: Str, working: Proportion) -> List<Text> {
-  [
-    label,
-    "{operand(working.measured)} × {operand(working.ratio)} = {format_number(working.offset)}",
-  ]
+fn offset_row(label: Str, working: Proportion, unit: Unit) -> List<Text> {
+  product = "{operand(working.measured, unit)} × {enclosed(format_number(working.ratio))}"
+  [label, "{product} = {format_figure(working.offset, unit)}"]
 }
 
-fn restored_row(label: Str, working: Proportion) -> List<Text> {
-  [
-    label,
-    "{operand(working.start)} + {operand(working.offset)} = {format_number(working.restored)}",
-  ]
+fn restored_row(label: Str, working: Proportion, unit: Unit) -> List<Text> {
+  sum = "{operand(working.start, unit)} + {operand(working.offset, unit)}"
+  [label, "{sum} = {format_figure(working.restored, unit)}"]
 }
 
-fn in_both_units(links: Fraction) -> Text {
-  (number, length) = (format_number(links), format_length(links))
+fn with_chains(links: Fraction, unit: Unit) -> Text {
+  (number, length) = (format_figure(links, unit), format_length(links))
   if length.contains("ch") { "{number} ({length})" } else { number }
 }
 
+// An operand is never rounded, or an examiner who redid the sum could get another answer.
+fn operand(links: Fraction, unit: Unit) -> Text { enclosed(format_exactly(links, unit)) }
+
 // A sign or a fraction goes in parentheses, so that a sum can only be read one way.
-fn operand(number: Fraction) -> Text {
-  text = format_number(number)
-  if number.is_negative or text.has('/') { "({text})" } else { text }
+fn enclosed(take number: Text) -> Text {
+  if number.starts_with("-") or number.has('/') { "({number})" } else { number }
 }
