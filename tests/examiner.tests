@@ -2,15 +2,17 @@
 // and every figure of the working has to follow from that table.
 
 import big { Nat }
-import corners { Control, Cross, Fraction, Position, Survey }
-import corners/length { parse_length }
+import corners { Control, Cross, Fraction, Plat, Position, Survey }
+import corners/length { format_feet, parse_length }
 import ../helpers { at, tie }
 import ./model { Layout, Precision, sound_survey }
 
-// The lines that are left to check, each split into its columns.
-type Page { lines: Deque<List<Text>> }
+type Unit = links | feet
 
-fn Page.new(report: Str) -> Page {
+// The lines that are left to check, each split into its columns.
+type Page { lines: Deque<List<Text>>, unit: Unit }
+
+fn Page.new(report: Str, unit: Unit) -> Page {
   var lines = Deque<List<Text>>()
   for line in report.lines()[2..] {
     cells: List<Text> =
@@ -18,18 +20,36 @@ fn Page.new(report: Str) -> Page {
     if not cells.is_empty() { lines.push_back(cells) }
   }
 
-  Page { lines }
+  Page { lines, unit }
 }
 
 fn Page.next(edit self) -> List<Text> { @lines.pop_front() else panic("the report ends too soon") }
 
-fn figure(text: Str) -> Fraction { parse_length("{text} lk") }
+fn two_decimals(links: Fraction) -> Text { format_feet(links).trim_suffix(" ft") }
+
+// Reads an exact number of the unit, and returns links. Feet have two decimals whenever they can.
+fn exact(text: Str, unit: Unit) -> Fraction {
+  if unit is :links { return parse_length("{text} lk") }
+  links = parse_length("{text} ft")
+  is_in_hundredths = parse_length(format_feet(links)) == links
+  expect if is_in_hundredths { text == two_decimals(links) } else { text.has('/') }
+  links
+}
+
+// Reads a coordinate or an answer. A fraction of a foot is followed by its two decimals.
+fn figure(text: Str, unit: Unit) -> Fraction {
+  (number, rounded) = text.cut_text(" ≈ ")
+  links = exact(number, unit)
+  expect (rounded is not none) == (unit is :feet and number.has('/'))
+  if rounded is some(decimals) { expect decimals == two_decimals(links) }
+  links
+}
 
 // A sign or a fraction has to be in parentheses, or the sum could be read another way.
-fn operand(text: Str) -> Fraction {
-  if text.strip_prefix("(")?.strip_suffix(")") is some(inside) { return figure(inside) }
-  expect text.bytes.all(byte => byte.is_digit())
-  figure(text)
+fn operand(text: Str, unit: Unit) -> Fraction {
+  if text.strip_prefix("(")?.strip_suffix(")") is some(inside) { return exact(inside, unit) }
+  expect text.bytes.all(byte => byte.is_digit() or (unit is :feet and byte == '.'))
+  exact(text, unit)
 }
 
 // Checks a row of the table of controls, and returns the position that it gives.
@@ -44,7 +64,7 @@ fn Page.control(
   expect label == role and corner == control.corner and parse_length(record) == control.record
   expect status == if survey.found.has(corner) { "found" } else { "restored" }
 
-  position = Position { northing: figure(northing), easting: figure(easting) }
+  position = Position { northing: figure(northing, @unit), easting: figure(easting, @unit) }
   expect placed.get(corner) == position
   position
 }
@@ -61,9 +81,12 @@ fn Page.sum(edit self, label: Str, a: Fraction, sign: Str, b: Fraction) -> Fract
   [heading, working] = @next() else panic("a sum has a label and its working")
   (sum, some(answer)) = working.cut_text(" = ") else panic("{working} has no answer")
   (left, some(right)) = sum.cut_text(" {sign} ") else panic("{sum} has no {sign}")
-  (in_links, in_chains) = answer.cut_text(" (")
-  expect heading == label and operand(left) == a and operand(right) == b
-  expect figure(in_links) == by_hand
+  (in_unit, in_chains) = answer.cut_text(" (")
+  expect heading == label and operand(left, @unit) == a
+
+  // A ratio has no unit, so it's always written as links are.
+  expect operand(right, if sign == "×" { :links } else { @unit }) == b
+  expect figure(in_unit, if sign == "÷" { :links } else { @unit }) == by_hand
 
   // A record or measured length of a chain or more is given in chains too.
   is_length = label.starts_with("Record") or label.starts_with("Measured")
@@ -104,12 +127,31 @@ fn check_length(answer: Str, latitude: Fraction, departure: Fraction) {
   expect compare_with_line(length, latitude, departure) != 0
 }
 
+// In feet it's the same, to the nearest hundredth of a foot.
+fn check_length_in_feet(answer: Str, latitude: Fraction, departure: Fraction) {
+  rounded = answer.strip_prefix("about ") else {
+    length = figure(answer, :feet)
+    expect length.is_positive() and compare_with_line(length, latitude, departure) == 0
+    return
+  }
+
+  (length, half) = (exact(rounded, :feet), parse_length("0.005 ft"))
+  (low, high) = (length.minus(half), length.plus(half))
+  expect rounded == two_decimals(length)
+  expect low.is_negative or compare_with_line(low, latitude, departure) < 0
+  expect compare_with_line(high, latitude, departure) > 0
+}
+
 fn Page.diagonal(edit self, latitude: Fraction, departure: Fraction) {
   [heading, working] = @next() else panic("a length has a label and its working")
   (squares, some(answer)) = working.cut_text("²) = ") else panic("{working} has no answer")
   (a, some(b)) = squares.trim_prefix("√(").cut_text("² + ") else panic("{squares} isn't a sum")
-  expect heading == "Measured length" and operand(a) == latitude and operand(b) == departure
-  check_length(answer, latitude, departure)
+  expect heading == "Measured length"
+  expect operand(a, @unit) == latitude and operand(b, @unit) == departure
+  match @unit {
+    :links => check_length(answer, latitude, departure)
+    :feet => check_length_in_feet(answer, latitude, departure)
+  }
 }
 
 // The next line is a warning, if the line with this latitude and departure is over 5% from
@@ -158,8 +200,8 @@ fn Page.easting(edit self, west: Fraction, east: Fraction, cross: Cross) -> Frac
 }
 
 // Works the survey from its found corners and the report alone, and returns every position.
-fn examine(survey: Survey, report: Str) -> Map<Text, Position> {
-  var page = Page(report), placed = copy survey.found
+fn examine(survey: Survey, report: Str, unit: Unit) -> Map<Text, Position> {
+  var page = Page(report, unit), placed = copy survey.found
   for step, corner in survey.order_of_work() {
     method = survey.lost[corner]
     kind = if method is :single(_, _) { "single" } else { "double" }
@@ -205,7 +247,7 @@ test "an examiner who works a random survey from its report gets the plat's posi
     survey = sound_survey(u64(seed), layout, precision) else continue
     plat = survey.restore()
     report = plat.report()
-    expect examine(survey, report) == plat.positions
+    expect examine(survey, report, :links) == plat.positions
 
     sections = report.split_text(" proportion\n").list()[1..]
     for at, corner in survey.order_of_work() {
@@ -218,6 +260,22 @@ test "an examiner who works a random survey from its report gets the plat's posi
   }
 
   expect restored_controls.keys().sorted() == ["East", "From", "North", "South", "To", "West"]
+}
+
+// The report in feet says "about" on just the lines where the report in links does.
+fn examine_in_feet(survey: Survey, plat: Plat) {
+  report = plat.report_in_feet()
+  expect examine(survey, report, :feet) == plat.positions
+  expect report.lines().map(line => line.contains("about"))
+    == plat.report().lines().map(line => line.contains("about"))
+}
+
+test "an examiner who works from the report in feet gets exactly the same positions" {
+  (layout, precision) = (each(Layout.all), each(Precision.all))
+  for seed in 0..100 {
+    survey = sound_survey(u64(seed), layout, precision) else continue
+    examine_in_feet(survey, survey.restore())
+  }
 }
 
 test "a line of any direction and size has its measured length" (
@@ -236,5 +294,6 @@ test "a line of any direction and size has its measured length" (
 
   survey.add_lost("X", :single(tie("A", 1), tie("B", 2)))
   plat = survey.restore()
-  expect examine(survey, plat.report()) == plat.positions
+  expect examine(survey, plat.report(), :links) == plat.positions
+  examine_in_feet(survey, plat)
 }

@@ -2,7 +2,7 @@
 
 import corners { Cross, Fraction, Position, Problem, Survey }
 import corners/length { parse_length }
-import ../helpers { at, tie }
+import ../helpers { at, line, tie }
 import ./kinds { along, range_line, survey_of }
 
 fn at_feet(northing: Str, easting: Str) -> Position {
@@ -104,6 +104,13 @@ test "a figure that two decimals would round is given exactly, so the sums still
        Restored easting     (-1/1000) + 0.00 = -1/1000 ≈ 0.00
 
     """)
+}
+
+test "a leg that two decimals would round is given exactly too" {
+  survey = along(line(:boundary, :north, "A 40.0025 P 40 S 0.0025 Q 0.0025 B"))
+  report = survey.restore().report_in_feet()
+  expect report.contains("  (2640 33/200) + 2640.00 = 5280 33/200 ≈ 5280.17 (80 ch 1/4 lk)\n")
+  expect report.contains("  (33/200) + (33/200) = 0.33\n")
 }
 
 test "a survey in feet has the positions, flags and refusals that it has in links" {
