@@ -33,6 +33,17 @@ data Amount { top: Nat, bottom: Nat }
 // Reads chains, links or both, as in "79.96 ch", "12 1/2 lk" or "40 ch 12.5 lk", and returns links.
 // It also reads feet alone, as in "16.5 ft". A minus sign at the start applies to the whole length.
 pub fn parse_length(text: Str) -> Fraction fails NotALength | Overflow {
+  // Feet are as exact as links, and take the same numbers.
+  spec words = text.trim().trim_prefix("-").words().list()
+  claim if words.last() is some("ft" | "foot" | "feet") {
+    if read_number(words[..words.size - 1]) is some(feet) {
+      exact = links_in(feet, text.trim().starts_with("-"))
+      if succeeds { result.value().equals(exact) } else { fails Overflow(_) and exact.overflows() }
+    } else {
+      fails NotALength(_)
+    }
+  }
+
   trimmed = text.trim()
   unsigned = trimmed.trim_prefix("-")
   Amount { top, bottom } = read_links(unsigned.words().list()) else fail NotALength { text }
@@ -99,7 +110,13 @@ pub fn format_number(number: Fraction) -> Text { "{sign(number)}{magnitude(numbe
 
 // Writes a number of links in feet, to the nearest hundredth, as in "2648.25 ft". A half goes away
 // from zero.
-pub fn format_feet(links: Fraction) -> Text { "{with_two_decimals(hundredths_of_feet(links))} ft" }
+pub fn format_feet(links: Fraction) -> Text {
+  spec hundredths = hundredths_of_feet(links).value()
+  claim is_nearest_hundredth(hundredths, links.value())
+  claim result.bytes == spelled(hundredths) + " ft".bytes
+
+  "{with_two_decimals(hundredths_of_feet(links))} ft"
+}
 
 fn hundredths_of_feet(links: Fraction) -> Integer {
   top = links.top().mul_int(100 * feet_per_chain)
@@ -108,6 +125,8 @@ fn hundredths_of_feet(links: Fraction) -> Integer {
 }
 
 fn with_two_decimals(hundredths: Integer) -> Text {
+  claim result.bytes == spelled(hundredths.value())
+
   (whole, rest) = divide(hundredths.magnitude, Nat.from_u64(100))
   minus = if hundredths.negative { "-" } else { "" }
   "{minus}{whole.decimal()}.{rest.decimal().pad_start(2, '0')}"
@@ -206,4 +225,27 @@ fn hundredths_of_root(square: Nat, bottom: Nat) -> Nat {
   // Counting two-hundredths, adding one and halving rounds to the nearest hundredth.
   halves = divide(square.mul(Nat.from_u64(200 * 200)).sqrt(), bottom).0
   halves.add(Nat.from_u64(1)).shr(1)
+}
+
+// The rest is for claims, and is never compiled.
+
+// So many feet, in links. A chain is 66 of one and 100 of the other.
+spec fn links_in(feet: Amount, is_negative: Bool) -> Rational {
+  top = if is_negative { -feet.top.value() } else { feet.top.value() }
+  Rational { top: top * 100, bottom: feet.bottom.value() * 66 }
+}
+
+// So many hundredths of a foot are within half a hundredth of this many links, and at just a half
+// they're the farther from zero.
+pub spec fn is_nearest_hundredth(hundredths: Int, links: Rational) -> Bool {
+  written = Rational { top: hundredths, bottom: 100 }
+  feet = links.times(Rational { top: 66, bottom: 100 })
+  (error, half) = (written.minus(feet).abs(), Rational { top: 1, bottom: 200 })
+  error.is_less_than(half) or (error.equals(half) and feet.abs().is_less_than(written.abs()))
+}
+
+// So many hundredths, with two decimals and no separators. Only less than 0 has a sign.
+pub spec fn spelled(hundredths: Int) -> [u8] {
+  digits = decimal(hundredths.abs() / 100) + ['.'] + zero_padded(hundredths.abs() % 100, 2)
+  if hundredths < 0 { ['-'] + digits } else { digits }
 }
