@@ -73,6 +73,11 @@ fn main() {
     Console.print("{loss.name}: {share} corners restored in {restored - start}")
     Console.print("  and {report.size} bytes of report in {Clock.monotonic() - restored}")
 
+    reported = Clock.monotonic()
+    in_feet = plat.report_in_feet()
+    Console.print("  and {in_feet.size} bytes of it in feet in {Clock.monotonic() - reported}")
+    if in_feet.count("\n") != report.count("\n") { panic("the two reports have different rows") }
+
     for corner, position in plat.positions {
       [row, column] = corner.split('-').filter_map(part => part.to_int()) else panic("a bad name")
       if position != true_position(row, column) { panic("{corner} is out of place") }
