@@ -39,7 +39,8 @@ Every length is a `Fraction` of links, at 100 to a chain. A position is a northi
 | `survey.order_of_work()`, `survey.restore_in_order(names)` | The two halves of `restore`, for working in an order of your own. |
 | `plat.flagged()` | Returns the names of the corners that may hide a blunder, each once, in the order of work. |
 | `plat.report()` | Lists each corner's controls, record and measured lengths, ratios and arithmetic. |
-| `chains(40, 12)`, `parse_length("40 ch 12 1/2 lk")`, `format_length(links)` | Make, read and write lengths. `parse_length` also reads decimals, as in `79.96 ch`. If the chains are negative, the links count away from zero, so `chains(-40, 12)` and `chains(-40, -12)` are both -40 ch 12 lk. Otherwise they're added, so `chains(40, -12)` is 39 ch 88 lk. |
+| `plat.report_in_feet()`, `format_feet(links)` | Give the report, or write a length, [in feet](#working-in-feet). |
+| `chains(40, 12)`, `parse_length("40 ch 12 1/2 lk")`, `format_length(links)` | Make, read and write lengths. `parse_length` also reads decimals, as in `79.96 ch`, and feet, as in `16.5 ft`. If the chains are negative, the links count away from zero, so `chains(-40, 12)` and `chains(-40, -12)` are both -40 ch 12 lk. Otherwise they're added, so `chains(40, -12)` is 39 ch 88 lk. |
 | `Fraction(1, 3)` | Makes a fraction, which has `plus`, `minus`, `times`, `over`, `is_zero` and `is_less_than`. A denominator or a divisor of 0 panics. |
 
 A survey that can't be restored fails with a `Problem`, which names the corner and the reason: a cycle, a missing or repeated control, a record distance that isn't positive, a single proportion's controls that coincide, opposite controls that are the wrong way round, controls that seem to be mislabeled, a corner that the record lines don't settle, or a fraction whose numerator or denominator needs more than 128 bits.
@@ -105,6 +106,39 @@ If the record doesn't settle a corner, restoring or ordering the work fails with
 - "the record gives it two lines to follow", for a section corner on two boundary lines, or a quarter or sixteenth corner on any two lines.
 - "the record has no control north of it", or else south, east or west, where the line ends too soon or is missing.
 
+## Working in feet
+The package knows just one foot, at exactly 66 to a chain, and no metres. It doesn't tell a US survey foot from an international one, so convert any other foot yourself.
+
+```stet
+import survey/corners { Control, Position, Survey }
+import survey/corners/length { chains, format_feet, parse_length }
+
+fn main() {
+  var survey = Survey()
+  survey.add_found("A", Position { northing: parse_length("0 ft"), easting: parse_length("0 ft") })
+  survey.add_found("B", Position { northing: parse_length("8000 ft"), easting: parse_length("16 1/2 ft") })
+  survey.add_lost("M", :single(
+    Control { corner: "A", record: chains(40) },
+    Control { corner: "B", record: chains(80) },
+  ))
+
+  plat = survey.restore()
+  Console.print(format_feet(plat.positions["M"].northing))  // 2666.67 ft
+  Console.print(plat.report_in_feet())
+}
+```
+
+- `parse_length` reads any number that it reads for links, and then `ft`, `foot` or `feet`, and returns the exact length in links. Feet can't be mixed with chains or links.
+- `format_feet` writes two decimals, to the nearest hundredth, and a half goes away from zero. It has no separators, and 0.00 has no minus sign.
+- `report_in_feet` has the same corners, rows and order as `report`, with coordinates and lengths in feet. Ratios stay fractions, and the record distances in the table, and the lengths in parentheses after a sum, stay in chains and links.
+
+The report's figures have two decimals. But an examiner has to be able to redo each sum, so a figure that isn't a whole number of hundredths is given exactly, as a mixed number of feet. In the table or as an answer, its two decimals follow:
+
+    Measured length      √(8000.00² + 16.50²) = about 8000.02
+    Latitude to corner   8000.00 × (1/3) = 2666 2/3 ≈ 2666.67
+    Departure to corner  16.50 × (1/3) = 5.50
+    Restored northing    0.00 + (2666 2/3) = 2666 2/3 ≈ 2666.67
+
 ## Limits
 - The work of choosing, like the report's rows, grows with the square of a run of lost corners on one line. A grid of 100 by 100 sections with a solid half of its 70,801 corners lost is restored in about 2 s.
 - Record distances are taken as cardinal. A double proportion takes each as running due north-south or east-west, so where a record line is off cardinal, give its cardinal equivalent.
@@ -157,12 +191,16 @@ Of record lines and kinds:
 
 Arithmetic on fractions is proved to be exact, and to report an overflow only when no 128-bit fraction has the answer's value. `chains` is proved to give the number of links described above.
 
+Of feet:
+- `format_feet` writes the nearest hundredth of a foot, so it's within half a hundredth of the true length, however large that is. The whole text is proved: a half goes away from zero, there are two decimals, and 0.00 has no sign.
+- A number that's followed by `ft`, `foot` or `feet` is read as exactly 100/66 as many links, and overflows only if no fraction has that value. A survey is given only those links, so it can't depend on the unit. Reading the number itself, which is done as it is for links, is only tested.
+
 The proofs rely on the claims of Stet's `big` package and its standard library. They're about calls that end without a panic, so they don't cover running out of memory, or the few explicit panics that mark cases that should be impossible.
 
 ## What's only tested
 - That `order_of_work` finds a valid order whenever there is one, and otherwise reports a true cycle. It uses Stet's `graph` package, and is compared with a plain recursion on every way for four corners to control each other, and on larger random surveys. `restore` checks the order on every call, so a bad one would cause a refusal and never a wrong position.
-- The text of the report. A test works random surveys from their reports, and checks each table of controls, each sum, each measured length and each `Check:` line.
+- The text of the report, in links and in feet, with the rounding of its measured lengths. A test works random surveys from each of their reports, and checks each table of controls, each sum, each measured length and each `Check:` line.
 - The `Record to` rows, and that lost corners of both sorts count in the order that they were added. Random grids are compared with a model that steps along each line and gives every method by hand.
-- Reading and writing lengths, that a very long one is read or refused quickly, the wording of each refusal, and the quoting of names.
+- Reading numbers, reading and writing chains and links, that feet can't be mixed with those, that a very long one is read or refused quickly, the wording of each refusal, and the quoting of names.
 
 Random surveys are also compared with a model that shares nothing with the code or its claims. They have whole and fractional links, and corners that are scattered or on cardinal lines.
