@@ -163,8 +163,8 @@ Whenever `restore` or `restore_in_order` returns a plat, whether its controls we
 - Each lost corner was restored once, after any of its controls that are lost.
 - Any other order that returns a plat gives the same positions, whatever order the corners were added in.
 - Each entry in `restorations` has the exact figures for its controls and record distances, and ends at its corner's position.
-- `plat.flagged()` has exactly the lost corners that the rule above flags, each once, in the order of work. It can't fail, and a flag plays no part in placing or refusing a corner.
-- A corner that isn't flagged is within 5% of its record distance from each of its controls. For a double proportion, that's measured along the control's own axis.
+- `plat.flagged()` has exactly the lost corners with a measured figure more than 5% from its record length, each once, in the order of work. It can't fail, and a flag plays no part in placing or refusing a corner.
+- If a corner isn't flagged, its distance from each control is within 5% of the record distance. For a double proportion, that's the difference in northing from its north and south controls, and in easting from the other two.
 
 An order is *valid* if it has each lost corner once, after its lost controls, and nothing else. A survey is *sound* if, for each lost corner:
 - if it has a kind, the record settles it, and the sum of the legs to each control fits in a fraction;
@@ -176,24 +176,25 @@ An order is *valid* if it has each lost corner once, after its lost controls, an
 
 Then:
 - `restore_in_order` returns a plat exactly when the survey is sound and the order is valid. So if one order succeeds, every valid one does.
-- When it refuses, the reason is true of the corner that it names, and of the control if it names one. A corner is called mislabeled only if it has no other fault, but otherwise which of several true reasons is given isn't proved.
+- When it refuses, the reason is true of the corner that it names, and of the control if it names one. A corner is called mislabeled only if it has no other fault. Beyond that, it isn't proved which of several true reasons is given.
 - Of the 24 ways to label four controls, at most one is ever accepted, whatever the record distances.
 - `restore` never returns a plat for a survey that isn't sound. If `order_of_work` gives it a valid order, it restores every sound survey and refuses only for a true reason. That the order is valid is only tested.
 - Adding a corner is refused exactly when its name is taken, and changes no other corner.
 
 Of record lines and kinds:
-- A line is refused exactly when it breaks a rule above, for a reason that's true of the corner that's named, and then the survey is unchanged. Otherwise all of its legs are kept, in both directions, and no other line changes.
+- A line is refused exactly when it has no leg, has a leg that isn't more than 0, repeats a corner, or would put a corner on a second north-south line or a second east-west one. The reason is true of the corner that's named, and the survey is unchanged.
+- A line that's accepted keeps all of its legs, in both directions, and changes no other line.
 - A corner that has a kind gets the method for its rank, and any other lost corner keeps its own.
-- A chosen control is the nearest corner on its line that may control, at exactly the sum of the legs. There's never a found corner between it and the lost one.
+- A chosen control is the first corner along the line that isn't a lost one of the same rank or lower, and its record distance is exactly the sum of the legs. There's never a found corner between it and the lost one.
 - Chosen controls alone never form a cycle.
-- Choosing fails only with the first of the three refusals above that's true of the corner, or with an overflow when a whole sum of legs doesn't fit.
+- Choosing fails only if the record doesn't settle the corner, or the whole sum of the legs to a control overflows. For a corner that isn't settled, the reason is the first true one of [the three](#choosing-controls-from-the-record-lines).
 - Two surveys that were given the same corners and lines, in any order and from either end, get the same methods, and their plats have the same positions.
 
-Arithmetic on fractions is proved to be exact, and to report an overflow only when no 128-bit fraction has the answer's value. `chains` is proved to give the number of links described above.
+Arithmetic on fractions is proved to be exact, and to report an overflow only when no 128-bit fraction has the answer's value. `chains` is proved to count 100 links to a chain, with the signs that [its entry](#using-it) describes.
 
 Of feet:
 - `format_feet` writes the nearest hundredth of a foot, so it's within half a hundredth of the true length, however large that is. The whole text is proved: a half goes away from zero, there are two decimals, and 0.00 has no sign.
-- A number that's followed by `ft`, `foot` or `feet` is read as exactly 100/66 as many links, and overflows only if no fraction has that value. A survey is given only those links, so it can't depend on the unit. Reading the number itself, which is done as it is for links, is only tested.
+- A number that's followed by `ft`, `foot` or `feet` is read as exactly 100/66 as many links, and overflows only if no fraction has that value. A survey sees only those links, so its answers are the same in either unit. Reading the number itself, which is done as it is for links, is only tested.
 
 The proofs rely on the claims of Stet's `big` package and its standard library. They're about calls that end without a panic, so they don't cover running out of memory, or the few explicit panics that mark cases that should be impossible.
 
