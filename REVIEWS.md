@@ -16,3 +16,22 @@ README.md or NOTES.md names each of these, but each could hurt a user.
 3. **A northing and an easting that are exchanged can pass with no flag, even when the record gives the line's direction.** A line runs north from A, 40 ch to a lost quarter corner and 40 ch more to B. With A at (0, 0) and B at (10 ft, 5280 ft), the corner is put half a mile east of A. Should a chosen single proportion be compared with its line's direction?
 4. **On a long line, 5% lets a large blunder through.** A boundary has eight legs of 40 ch, and only its ends are found. With the far end typed as 22120 ft for 21120 ft, the seven corners move by 125 to 875 ft, and none is flagged. Should there be a limit in feet too?
 5. **A method of your own may pass a found corner that's on its record line, with no warning.** A line runs north through A, Q, S, R and B, 40 ch apart. A is found at (0, 0), Q at (2700 ft, 30 ft) and B at (10560 ft, 0). If S is tied to A and B, it's put at (5280 ft, 0), where Q and B would put it at (5320 ft, 20 ft). Should that be flagged?
+
+## 2027-01-07, second review, at 3bf5549
+**No bug found.** This looked where the review above didn't, again from a separate program.
+
+- Orders and refusals: 70,000 calls of `restore_in_order` agreed with an independent model. The corners had methods of their own and lay on a small lattice, so there were many ties, in labels and at just 5%. Surveys were restored, added to and restored again, and earlier copies were unaffected.
+- The order of work, which isn't proved: on 30,000 random sets of controls it was just the order that NOTES.md gives, or a true cycle. A star, a ladder and a long tail into a cycle, each of 200,000 corners, took a second at most, and so did 100,000 separate cycles.
+- Lengths: 1.1 million short texts of digits, signs and units agreed with an independent grammar. Pasted forms, such as `16½ ft`, `16-1/2 ft` and `5 280 ft`, were refused and never misread.
+- Fractions: 100,000 with parts at the edges of 64 and 128 bits were read, written and read back exactly. As many sums, differences, products and quotients were exact, or truly overflowed.
+- The same line twice, a line in pieces, and names with wide, invisible or control characters.
+- README.md's three examples and the demo run, and `stet release` passes.
+
+### For the owner to decide
+The five questions above are still open. These are the other gaps that README.md or NOTES.md names, and that could hurt a user. Positions are (northing, easting), in feet.
+
+6. **A flag isn't passed on, so `flagged()` leaves out corners that the blunder moved.** A line runs north, A 80 ch S 80 ch B, and another runs east, W 40 ch Q 40 ch S 80 ch E. A is found at (0, 0), W at (5280, -5280) and E at (5280, 5280), and B is typed as (11560, 0) for (10560, 0). The lost section corner S moves 500 ft and is flagged. The lost quarter corner Q moves 250 ft and isn't. Should a corner that depends on a flagged one be marked too?
+7. **A double proportion accepts a control that's a mile off its line.** X has records of 80 ch, and controls at (-5280, 0), (0, 5280) and (0, -5280). Its north control should be at (5280, 0), but the next section corner east, at (5320, 5280), is named. X is put 20 ft too far north, with no flag. Should a control's distance from its line be judged?
+8. **A wrong kind or class changes the method with no warning.** A boundary runs north, A 80 ch S 80 ch B, from (0, 0) to (10560, 0). An interior line crosses it, W 80 ch S 80 ch E, from (5280, -5200) to (5280, 5360). The lost section corner S belongs at (5280, 0). If it's called a township corner, or the boundary is called interior, it's put at (5280, 80). Should a township corner that isn't on two boundary lines be flagged?
+9. **A found corner that's on no line is ignored with no warning.** A is found at (0, 0), Q at (2700, 30) and B at (5280, 0). If the line is given as A 20 ch H 60 ch B, without Q, the lost sixteenth corner H is put at (1320, 0) and not at (1350, 15). If those two legs are also exchanged, it's put at (3960, 0), still with no flag. Should the report list the found corners that are on no line and control nothing?
+10. **Two names can print alike, and a refusal prints a name's control characters.** `A`, and `A` followed by the invisible U+200E, are both `A` in the table of controls. A line break or a terminal escape in a name is replaced in the report, but is left in a refusal's text. Should such names be escaped in both?
