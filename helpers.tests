@@ -16,6 +16,10 @@ pub fn at_chains(northing: Str, easting: Str) -> Position {
   Position { northing: parse_length("{northing} ch"), easting: parse_length("{easting} ch") }
 }
 
+pub fn at_feet(northing: Str, easting: Str) -> Position {
+  Position { northing: parse_length("{northing} ft"), easting: parse_length("{easting} ft") }
+}
+
 // Reads a line such as "A 40 P 40 S", whose legs are in chains.
 pub fn line(class: LineClass, direction: Direction, text: Str) -> Line {
   words = text.words().list()

@@ -2,12 +2,8 @@
 
 import corners { Cross, Fraction, Position, Problem, Survey }
 import corners/length { parse_length }
-import ../helpers { at, line, tie }
+import ../helpers { at, at_feet, line, tie }
 import ./kinds { along, range_line, survey_of }
-
-fn at_feet(northing: Str, easting: Str) -> Position {
-  Position { northing: parse_length("{northing} ft"), easting: parse_length("{easting} ft") }
-}
 
 fn range_in_feet() -> Survey {
   var survey = survey_of([range_line()], ["P quarter", "S section", "Q quarter"])

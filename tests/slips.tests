@@ -1,0 +1,90 @@
+// Slips that the survey itself shows. Each corner is restored as usual, and flagged.
+
+import corners { Line, Plat, Position, Survey }
+import corners/length { parse_length }
+import ../helpers { at_feet, line, tie }
+import ./kinds { survey_of }
+
+// Returns each restored corner's Check lines, which have to end its part of both reports.
+pub fn check_lines(plat: Plat) -> Map<Text, List<Text>> {
+  var checks = Map<Text, List<Text>>()
+  for report in [plat.report(), plat.report_in_feet()] {
+    // The heading is followed by each corner's controls and then its working.
+    parts = report.split_text("\n\n").list()
+    for at, restored in plat.restorations {
+      rows = parts[2 + 2 * at].lines()
+      count = rows.count(row => row.contains("Check:"))
+      lines: List<Text> = rows.last_items(count).map(row => "{row.trim_prefix("   Check: ")}")
+      expect checks.get_or_insert(restored.corner, lines) == lines
+    }
+  }
+
+  checks
+}
+
+// A found corner is written as "A 0 0", in feet, and a lost one as "Q quarter".
+fn survey_in_feet(lines: [Line], found: [Str], lost: [Str]) -> Survey {
+  var survey = survey_of(lines, lost)
+  for corner in found {
+    [name, northing, easting] = corner.words().list() else panic("a corner has two coordinates")
+    survey.add_found(name, at_feet(northing, easting))
+  }
+
+  survey
+}
+
+const off_length = "the measured length differs from the record by more than 5%."
+const not_north = "the line from A to B doesn't run north."
+
+fn quarter_corner(record: Line, b: Str) -> Plat {
+  survey_in_feet([record], ["A 0 0", "B {b}"], ["Q quarter"]).restore()
+}
+
+fn northward() -> Line { line(:interior, :north, "A 40 Q 40 B") }
+
+test "a chosen single proportion that runs the wrong way is flagged, from either end of its line" {
+  record = each(northward(), line(:interior, :south, "B 40 Q 40 A"))
+  (b, q) = each(("10 5280", at_feet("5", "2640")), ("-5280 0", at_feet("-2640", "0")))
+  plat = quarter_corner(record, b)
+  expect plat.positions["Q"] == q and plat.flagged() == ["Q"]
+  expect check_lines(plat)["Q"] == [not_north]
+}
+
+test "a single proportion of your own isn't judged by its direction" {
+  var survey = survey_in_feet([northward()], ["A 0 0", "B 10 5280"], [])
+  survey.add_lost("Q", :single(tie("A", 4000), tie("B", 4000)))
+  expect survey.restore().flagged().is_empty()
+}
+
+test "a line may stray to either side by a tenth of its gain, and no more" {
+  (record, way) = each((northward(), "north"), (line(:interior, :east, "A 40 Q 40 B"), "east"))
+  (sign, (aside, is_flagged)) = (each("", "-"), each(("528", false), ("528.01", true)))
+  b = if way == "north" { "5280 {sign}{aside}" } else { "{sign}{aside} 5280" }
+  plat = quarter_corner(record, b)
+  expect plat.flagged().has("Q") == is_flagged
+  expect check_lines(plat)["Q"]
+    == if is_flagged { ["the line from A to B doesn't run {way}."] } else { [] }
+}
+
+test "a line's length comes before its direction" {
+  expect check_lines(quarter_corner(northward(), "6000 700"))["Q"] == [off_length, not_north]
+}
+
+test "a section corner is judged along its boundary, and not the line that crosses it" {
+  lines = [line(:boundary, :east, "A 40 S 40 B"), line(:interior, :north, "A 40 S 40 B")]
+  plat = survey_in_feet(lines, ["A 0 0", "B 5280 0"], ["S section"]).restore()
+  expect check_lines(plat)["S"] == ["the line from A to B doesn't run east."]
+}
+
+test "a direction is judged exactly, though ten times the change needs more than 128 bits" {
+  gain = "3{"0".repeat(38)}"
+  (aside, is_flagged) =
+    each(("3{"0".repeat(37)}", false), ("3{"0".repeat(36)}2", true), (gain, true))
+  var survey = survey_in_feet([northward()], ["A 0 0"], ["Q quarter"])
+  survey.add_found("B", Position {
+    northing: parse_length("{gain} lk"),
+    easting: parse_length("{aside} lk"),
+  })
+
+  expect check_lines(survey.restore())["Q"].has(not_north) == is_flagged
+}
