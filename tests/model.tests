@@ -40,6 +40,24 @@ fn written(n: Exact) -> Text {
   if n.bottom == Integer.from_int(1) { "{n.top}" } else { "{n.top}/{n.bottom}" }
 }
 
+fn from_package(number: Fraction) -> Exact {
+  text = "{number}"
+  (top, bottom) = text.cut('/')
+  [above, below] = [top, bottom else "1"].filter_map(part => Integer.parse_decimal(part))
+    else panic("a fraction is written in digits")
+
+  exact(above, below)
+}
+
+// Whether the line between two positions is too far from north, or else from east, by the ticket's
+// words: ten times its change to one side or the other is more than its gain.
+pub fn strays(from: Position, to: Position, runs_north: Bool) -> Bool {
+  latitude = mix(from_package(to.northing), 1, from_package(from.northing), -1, 1)
+  departure = mix(from_package(to.easting), 1, from_package(from.easting), -1, 1)
+  (gain, change) = if runs_north { (latitude, departure) } else { (departure, latitude) }
+  [10, -10].any(times => mix(gain, 1, change, times, 1).top.negative)
+}
+
 data Point { northing: Exact, easting: Exact }
 
 // A corner's name is its index in `points`.
