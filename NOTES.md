@@ -13,7 +13,9 @@
 7. The report, in links or in feet, shows the figures that were really used, so an examiner who works them by hand gets the same position.
 8. A sound survey, which needs fitting labels and a record that settles each corner with a kind, is restored in any valid order, and the reason given for a refusal is true.
 9. Of the 24 ways to label four controls, at most one is ever accepted. Controls are never relabeled for the caller.
-10. A corner is flagged exactly when a measured figure differs from its record length by more than a twentieth of that length, and a flag never moves or refuses a corner.
+10. A flag never moves or refuses a corner. In any valid order of work, a corner is flagged exactly when:
+    - a measured figure differs from its record length by more than a twentieth of that length; or
+    - between the controls of a chosen single proportion, the change to either side is more than a tenth of the gain to the north or east.
 11. A chosen control is the nearest corner on its line that may control, at exactly the sum of the legs. No chosen proportion reaches past a found corner.
 12. Chosen controls alone never form a cycle.
 13. Positions don't depend on the order of adding lines and corners, or on which end a line starts from.

@@ -9,7 +9,8 @@ must only panic explicitly
 part proofs/corners
 
 import graph
-import ./flags { flagged_figures, is_flagged }
+import ./checks { Clues, checks_in }
+import ./flags { is_flagged }
 import ./fraction
 import ./kinds as ranks {
   choose_method, chosen_is_not_refused, is_chosen, is_chosen_alike, is_refused_for,
@@ -67,6 +68,8 @@ pub type Plan {
   pub readonly lost: Map<Text, Method>,
   // The legs from each corner that has a kind to its controls. Only the report reads them.
   reaches: Map<Text, List<Stretch>>,
+  // Only the flags read these.
+  internal clues: Clues,
 }
   claim every corner, _ in @lost { not @found.has(corner) }
 
@@ -77,6 +80,7 @@ pub type Plat {
   // The lost corners, in the order that they were restored.
   pub readonly restorations: List<Restoration>,
   reaches: Map<Text, List<Stretch>>,
+  internal clues: Clues,
 }
   // The working is exact, and ends at the position that's given for its corner.
   claim every restored in @restorations { restored.explains(@positions) }
@@ -205,6 +209,7 @@ internal fn Survey.plan(self) -> Plan fails Problem {
   claim if fails problem { @cannot_plan(problem) }
 
   var lost = Map<Text, Method>(), reaches = Map<Text, List<Stretch>>()
+  var axes = Map<Text, Axis>()
   for corner in @all_lost {
     invariant every name: Text {
       lost.has(name) == (@all_lost.has(name) and not _rest.has(name))
@@ -219,12 +224,13 @@ internal fn Survey.plan(self) -> Plan fails Problem {
 
       lost[corner] = choice.method
       reaches[corner] = choice.reaches
+      if choice.axis is some(axis) { axes[corner] = axis }
     } else {
       lost[corner] = @lost.get(corner) else panic("a lost corner has a kind or a method")
     }
   }
 
-  Plan { found: @found, lost, reaches }
+  Plan { found: @found, lost, reaches, clues: Clues { axes } }
 }
 
 fn Plan.order_of_work(self) -> List<Text> fails Problem {
@@ -309,7 +315,7 @@ fn Plan.restore_in_order(self, order: [Text]) -> Plat fails Problem {
     if not positions.has(corner) { fail Problem { corner, reason: :left_out } }
   }
 
-  Plat { positions, restorations, reaches: @reaches }
+  Plat { positions, restorations, reaches: @reaches, clues: @clues }
 }
 
 // Returns a lost corner's method, if its turn has come.
@@ -342,27 +348,29 @@ fn Plan.method_if_ready(self, corner: Str, placed: Map<Text, Position>) -> Metho
   method
 }
 
-// Returns the corners that have a measured figure more than 5% from its record length, in the order
-// of work. They're restored like any other, but may hide a blunder.
+// Returns the corners that have a Check line in the report, in the order of work. They're restored
+// like any other, but may hide a blunder.
 pub fn Plat.flagged(self) -> List<Text> {
   claim result == flagged_among(@restorations, @positions)
 
   var corners = List<Text>()
-  for restored in @restorations {
-    if not flagged_figures(restored).is_empty() { corners.push(restored.corner) }
+  for at, reasons in checks_in(@restorations, @positions, @clues) {
+    if not reasons.is_empty() { corners.push(@restorations[at].corner) }
   }
 
   corners
 }
 
 // Lists each restored corner's controls, the record and measured lengths, the ratios and each step
-// of the arithmetic, and a line for each figure that's flagged.
-pub fn Plat.report(self) -> Text { write_report(@restorations, @positions, @reaches, :links) }
+// of the arithmetic, and a line for each reason that it's flagged.
+pub fn Plat.report(self) -> Text {
+  write_report(@restorations, @positions, @reaches, @clues, :links)
+}
 
 // The same report, with its coordinates and lengths in feet. They have two decimals, and one that
 // those would round is given exactly too.
 pub fn Plat.report_in_feet(self) -> Text {
-  write_report(@restorations, @positions, @reaches, :feet)
+  write_report(@restorations, @positions, @reaches, @clues, :feet)
 }
 
 // The rest is for claims, and is never compiled.

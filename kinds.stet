@@ -14,8 +14,9 @@ type Rank = township | boundary_section | other_section | quarter | sixteenth
 
 type Course = along(Axis) | both_lines
 
-// A method, and the legs from the lost corner to each of its controls.
-pub data Choice { method: Method, reaches: List<Stretch> }
+// A method, the legs from the lost corner to each of its controls, and the way that a single
+// proportion runs.
+pub data Choice { method: Method, reaches: List<Stretch>, axis: Axis? }
 
 // `kinds` has every lost corner that has no method of its own, including this one.
 pub fn choose_method(corner: Str, kind: Kind, kinds: Map<Text, Kind>, record: Record) -> Choice
@@ -31,7 +32,8 @@ pub fn choose_method(corner: Str, kind: Kind, kinds: Map<Text, Kind>, record: Re
     :along(axis) => {
       to = reach(corner, axis.forward, rank, kinds, record)
       from = reach(corner, axis.backward, rank, kinds, record)
-      Choice { method: :single(control_at_end(from), control_at_end(to)), reaches: [from, to] }
+      method = Method.single(control_at_end(from), control_at_end(to))
+      Choice { method, reaches: [from, to], axis }
     }
     :both_lines => {
       north = reach(corner, :north, rank, kinds, record)
@@ -45,7 +47,7 @@ pub fn choose_method(corner: Str, kind: Kind, kinds: Map<Text, Kind>, record: Re
         west: control_at_end(west),
       }
 
-      Choice { method: :double(cross), reaches: [north, south, east, west] }
+      Choice { method: :double(cross), reaches: [north, south, east, west], axis: none }
     }
   }
 }

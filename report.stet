@@ -1,7 +1,7 @@
 // Sets out the working of each restored corner, so that an examiner can check it by hand.
 
 import unicode
-import ./flags { flagged_figures }
+import ./checks { Check, Clues, Span, checks_in }
 import ./fraction { Fraction }
 import ./length {
   Unit, format_diagonal, format_exactly, format_figure, format_length, format_number,
@@ -30,9 +30,11 @@ pub fn write_report(
   restorations: [Restoration],
   positions: Map<Text, Position>,
   reaches: Map<Text, List<Stretch>>,
+  clues: Clues,
   unit: Unit,
 ) -> Text {
   lost = Set.of(restorations.map(restored => restored.corner))
+  checks = checks_in(restorations, positions, clues)
   var report = preamble(unit)
   for at, restored in restorations {
     // Names only go in tables, which replace any character that could forge a line of the report.
@@ -41,7 +43,7 @@ pub fn write_report(
     report.add(indented_table(control_rows(restored, positions, lost, unit)))
     working = leg_rows(restored, reaches, unit) + working_rows(restored, unit)
     report.add("\n{indented_table(working)}")
-    report.add(indented_table(check_rows(restored)))
+    report.add(indented_table(check_rows(checks[at])))
   }
 
   report
@@ -146,10 +148,16 @@ fn working_rows(restored: Restoration, unit: Unit) -> List<List<Text>> {
 }
 
 // These are a table of their own, or they'd widen the working's first column.
-fn check_rows(restored: Restoration) -> List<List<Text>> {
-  flagged_figures(restored).map(figure => {
-    ["Check: the measured {figure.name} differs from the record by more than 5%."]
-  })
+fn check_rows(checks: [Check]) -> List<List<Text>> {
+  checks.map(check => ["Check: {describe(check)}."])
+}
+
+fn describe(check: Check) -> Text {
+  match check {
+    :off_record(figure) => "the measured {figure.name} differs from the record by more than 5%"
+    :off_course(Span { from, to, axis }) =>
+      "the line from {format_name(from)} to {format_name(to)} doesn't run {axis.forward.name}"
+  }
 }
 
 fn record_row(

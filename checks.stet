@@ -1,0 +1,58 @@
+// Gathers the reasons to flag each corner, which are its Check lines in the report. This only reads
+// finished restorations, so it can't move or refuse a corner.
+
+import ./flags { Figure, flagged_figures }
+import ./lines { Axis }
+import ./method { Method, Position, Restoration }
+
+pub type Check = off_record(Figure) | off_course(Span)
+
+// Two controls that should lie along an axis, from the south or west one to the other.
+pub data Span { from: Text, to: Text, axis: Axis }
+
+// What the record lines say of the lost corners' methods.
+pub data Clues {
+  // The way that each chosen single proportion runs.
+  axes: Map<Text, Axis>,
+}
+
+// Returns each restoration's checks, in the report's order. A corner that has any is flagged.
+pub fn checks_in(
+  restorations: [Restoration],
+  positions: Map<Text, Position>,
+  clues: Clues,
+) -> List<List<Check>> {
+  restorations.map(restored => checks_of(restored, positions, clues))
+}
+
+fn checks_of(restored: Restoration, positions: Map<Text, Position>, clues: Clues) -> List<Check> {
+  var checks = flagged_figures(restored).map(figure => Check.off_record(figure))
+  for span in spans_of(restored.method, clues.axes.get(restored.corner)) {
+    if span.strays(positions) { checks.push(:off_course(span)) }
+  }
+
+  checks
+}
+
+// A single proportion of the caller's own has no axis, and may run any way.
+fn spans_of(method: Method, chosen_axis: Axis?) -> List<Span> {
+  match method {
+    :single(from, to) => {
+      axis = chosen_axis else return []
+      [Span { from: from.corner, to: to.corner, axis }]
+    }
+    :double(_) => []
+  }
+}
+
+// Whether the change to either side is more than a tenth of the gain, as it always is for a loss.
+fn Span.strays(self, positions: Map<Text, Position>) -> Bool {
+  start = positions.get(@from) else panic("a plat has every control")
+  end = positions.get(@to) else panic("a plat has every control")
+  latitude = end.northing.big().minus(start.northing.big())
+  departure = end.easting.big().minus(start.easting.big())
+  match @axis {
+    :north_south => latitude.is_less_than(departure.abs().times_int(10))
+    :east_west => departure.is_less_than(latitude.abs().times_int(10))
+  }
+}
