@@ -1,6 +1,6 @@
 // Slips that the survey itself shows. Each corner is restored as usual, and flagged.
 
-import corners { Line, Plat, Position, Survey }
+import corners { Cross, Line, Plat, Position, Survey }
 import corners/length { parse_length }
 import ../helpers { at_feet, line, tie }
 import ./kinds { survey_of }
@@ -87,4 +87,34 @@ test "a direction is judged exactly, though ten times the change needs more than
   })
 
   expect check_lines(survey.restore())["Q"].has(not_north) == is_flagged
+}
+
+// X is 80 chains from each of its controls in the record, and S and W are just where that has them.
+fn double(north: Str, east: Str) -> Plat {
+  var survey = survey_in_feet([], ["N {north}", "S -5280 0", "E {east}", "W 0 -5280"], [])
+  [n, s, e, w] = ["N", "S", "E", "W"].map(name => tie(name, 8000)) else panic("four")
+  survey.add_lost("X", :double(Cross { north: n, south: s, east: e, west: w }))
+  survey.restore()
+}
+
+const cross_not_north = "the line from S to N doesn't run north."
+const cross_not_east = "the line from W to E doesn't run east."
+
+test "a double proportion whose north control is a mile off its line is flagged" {
+  expect double("5280 0", "0 5280").flagged().is_empty()
+  plat = double("5320 5280", "0 5280")
+  expect plat.positions["X"] == at_feet("20", "0") and plat.flagged() == ["X"]
+  expect check_lines(plat)["X"] == [cross_not_north]
+}
+
+test "a double proportion's west and east controls may stray by a tenth, and no more" {
+  expect double("5280 0", "1056 5280").flagged().is_empty()
+  expect check_lines(double("5280 0", "1057 5280"))["X"] == [cross_not_east]
+}
+
+test "a double proportion's figures come first, then south to north, and then west to east" {
+  plat = double("6000 2000", "-2000 5280")
+  off_latitude = "the measured latitude differs from the record by more than 5%."
+  expect plat.positions["X"] == at_feet("360", "0") and plat.flagged() == ["X"]
+  expect check_lines(plat)["X"] == [off_latitude, cross_not_north, cross_not_east]
 }
