@@ -19,7 +19,11 @@ fn direction_checks(survey: Survey, lines: [Line], plat: Plat, work: Restoration
         else panic("a chosen corner is on a line")
       [(from.corner, to.corner, followed.direction is :north | :south)]
     }
-    else => List<(Text, Text, Bool)>()
+    :single(_, _) => List<(Text, Text, Bool)>()
+    :double(Cross { north, south, east, west }) => [
+      (south.corner, north.corner, true),
+      (west.corner, east.corner, false),
+    ]
   }
 
   pairs

@@ -5,7 +5,7 @@ import big { Nat }
 import corners { Control, Cross, Fraction, Plat, Position, Survey }
 import corners/length { format_feet, parse_length }
 import ../helpers { at, tie }
-import ./model { Layout, Precision, sound_survey }
+import ./model { Layout, Precision, sound_survey, strays }
 
 type Unit = links | feet
 
@@ -165,6 +165,14 @@ fn Page.warning(edit self, name: Str, record: Fraction, latitude: Fraction, depa
   }
 }
 
+// The next line is a warning, if the line between these controls doesn't run the way that it
+// should.
+fn Page.course(edit self, from: Control, to: Control, way: Str, placed: Map<Text, Position>) {
+  if strays(placed[from.corner], placed[to.corner], way == "north") {
+    expect @next() == ["Check: the line from {from.corner} to {to.corner} doesn't run {way}."]
+  }
+}
+
 fn Page.single(
   edit self,
   start: Position,
@@ -229,6 +237,8 @@ fn examine(survey: Survey, report: Str, unit: Unit) -> Map<Text, Position> {
           zero,
         )
         page.warning("departure", cross.west.record.plus(cross.east.record), zero, east.minus(west))
+        page.course(cross.south, cross.north, "north", placed)
+        page.course(cross.west, cross.east, "east", placed)
         Position { northing, easting }
       }
     }
