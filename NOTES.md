@@ -15,7 +15,7 @@
 9. Of the 24 ways to label four controls, at most one is ever accepted. Controls are never relabeled for the caller.
 10. A flag never moves or refuses a corner. In any valid order of work, a corner is flagged exactly when:
     - a measured figure differs from its record length by more than a twentieth of that length; or
-    - between the controls of a chosen single proportion, the change to either side is more than a tenth of the gain to the north or east.
+    - between the controls of a chosen single proportion, or either pair of a double one, the change to either side is more than a tenth of the gain to the north or east.
 11. A chosen control is the nearest corner on its line that may control, at exactly the sum of the legs. No chosen proportion reaches past a found corner.
 12. Chosen controls alone never form a cycle.
 13. Positions don't depend on the order of adding lines and corners, or on which end a line starts from.

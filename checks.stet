@@ -41,7 +41,10 @@ fn spans_of(method: Method, chosen_axis: Axis?) -> List<Span> {
       axis = chosen_axis else return []
       [Span { from: from.corner, to: to.corner, axis }]
     }
-    :double(_) => []
+    :double(cross) => [
+      Span { from: cross.south.corner, to: cross.north.corner, axis: :north_south },
+      Span { from: cross.west.corner, to: cross.east.corner, axis: :east_west },
+    ]
   }
 }
 
