@@ -97,6 +97,7 @@ fn double(north: Str, east: Str) -> Plat {
   survey.restore()
 }
 
+const off_latitude = "the measured latitude differs from the record by more than 5%."
 const cross_not_north = "the line from S to N doesn't run north."
 const cross_not_east = "the line from W to E doesn't run east."
 
@@ -114,7 +115,38 @@ test "a double proportion's west and east controls may stray by a tenth, and no 
 
 test "a double proportion's figures come first, then south to north, and then west to east" {
   plat = double("6000 2000", "-2000 5280")
-  off_latitude = "the measured latitude differs from the record by more than 5%."
   expect plat.positions["X"] == at_feet("360", "0") and plat.flagged() == ["X"]
   expect check_lines(plat)["X"] == [off_latitude, cross_not_north, cross_not_east]
+}
+
+fn crossing(b: Str) -> Plat {
+  survey_in_feet(
+    [line(:interior, :north, "A 80 S 80 B"), line(:interior, :east, "W 20 H 20 Q 40 S 80 E")],
+    ["A 0 0", "B {b}", "W 5280 -5280", "E 5280 5280"],
+    ["H sixteenth", "Q quarter", "S section"],
+  ).restore()
+}
+
+test "a flag is passed on to each corner that the blunder moves" {
+  plat = crossing("11560 0")
+  checks = check_lines(plat)
+  expect plat.flagged() == ["S", "Q", "H"]
+  expect plat.positions["S"] == at_feet("5780", "0") and checks["S"] == [off_latitude]
+  expect plat.positions["Q"] == at_feet("5530", "-2640")
+  expect checks["Q"] == ["its control S is flagged."]
+  expect plat.positions["H"] == at_feet("5405", "-3960")
+  expect checks["H"] == ["its control Q is flagged."]
+  expect crossing("10560 0").flagged().is_empty()
+}
+
+test "flagged controls are in the order of the table of controls" {
+  var survey = survey_in_feet([], ["N 5280 0", "S -5280 0", "E 0 5280", "W 0 -5280", "O 0 0"], [])
+  for name in ["N", "S", "E", "W"] {
+    survey.add_lost("half {name}", :single(tie("O", 1), tie(name, 1)))
+  }
+
+  [n, s, e, w] = ["N", "S", "E", "W"].map(name => tie("half {name}", 4000)) else panic("four")
+  survey.add_lost("X", :double(Cross { north: n, south: s, east: e, west: w }))
+  expect check_lines(survey.restore())["X"]
+    == ["S", "N", "W", "E"].map(name => "its control half {name} is flagged.")
 }
