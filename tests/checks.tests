@@ -9,6 +9,13 @@ import ./slips { check_lines }
 
 fn corners_on(line: Line) -> List<Text> { [line.first] + line.legs.map(leg => leg.corner) }
 
+fn in_table_order(method: Method) -> List<Text> {
+  match method {
+    :single(from, to) => [from.corner, to.corner]
+    :double(cross) => [cross.south.corner, cross.north.corner, cross.west.corner, cross.east.corner]
+  }
+}
+
 fn direction_checks(survey: Survey, lines: [Line], plat: Plat, work: Restoration) -> List<Text> {
   pairs = match work.method {
     :single(from, to) if survey.kinds.has(work.corner) => {
@@ -39,8 +46,10 @@ pub fn expect_checks(survey: Survey, lines: [Line], plat: Plat) -> List<Text> {
   printed = check_lines(plat)
   var flagged = List<Text>(), all = List<Text>()
   for work in plat.restorations {
+    controls = in_table_order(work.method)
     expected = printed[work.corner].filter(check => check.starts_with("the measured"))
       + direction_checks(survey, lines, plat, work)
+      + controls.filter(name => flagged.has(name)).map(name => "its control {name} is flagged.")
     expect printed[work.corner] == expected
     if not expected.is_empty() { flagged.push(work.corner) }
     all.extend(expected)
@@ -155,7 +164,7 @@ test "a random survey with slips has just the model's Check lines, in any order 
   }
 
   expect restored >= 200
-  for words in ["measured", "run north", "run east"] {
+  for words in ["measured", "run north", "run east", "is flagged"] {
     expect checks.count(check => check.contains(words)) >= 20
   }
 }

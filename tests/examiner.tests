@@ -10,7 +10,13 @@ import ./model { Layout, Precision, sound_survey, strays }
 type Unit = links | feet
 
 // The lines that are left to check, each split into its columns.
-type Page { lines: Deque<List<Text>>, unit: Unit }
+type Page {
+  lines: Deque<List<Text>>,
+  unit: Unit,
+  // The corners that are done, and whose working ended with a warning.
+  flagged: Set<Text> = Set(),
+  is_after_warning: Bool = false,
+}
 
 fn Page.new(report: Str, unit: Unit) -> Page {
   var lines = Deque<List<Text>>()
@@ -23,7 +29,11 @@ fn Page.new(report: Str, unit: Unit) -> Page {
   Page { lines, unit }
 }
 
-fn Page.next(edit self) -> List<Text> { @lines.pop_front() else panic("the report ends too soon") }
+fn Page.next(edit self) -> List<Text> {
+  cells = @lines.pop_front() else panic("the report ends too soon")
+  @is_after_warning = cells[0].starts_with("Check:")
+  cells
+}
 
 fn two_decimals(links: Fraction) -> Text { format_feet(links).trim_suffix(" ft") }
 
@@ -173,6 +183,15 @@ fn Page.course(edit self, from: Control, to: Control, way: Str, placed: Map<Text
   }
 }
 
+// The next lines name each of these controls that had a warning of its own.
+fn Page.flagged_controls(edit self, controls: [Control]) {
+  for control in controls {
+    if @flagged.has(control.corner) {
+      expect @next() == ["Check: its control {control.corner} is flagged."]
+    }
+  }
+}
+
 fn Page.single(
   edit self,
   start: Position,
@@ -243,6 +262,12 @@ fn examine(survey: Survey, report: Str, unit: Unit) -> Map<Text, Position> {
       }
     }
 
+    page.flagged_controls(match method {
+      :single(from, to) => [from, to]
+      :double(cross) => [cross.south, cross.north, cross.west, cross.east]
+    })
+
+    if page.is_after_warning { page.flagged.add(corner) }
     placed[corner] = position
   }
 
