@@ -14,8 +14,9 @@
 8. A sound survey, which needs fitting labels and a record that settles each corner with a kind, is restored in any valid order, and the reason given for a refusal is true.
 9. Of the 24 ways to label four controls, at most one is ever accepted. Controls are never relabeled for the caller.
 10. A flag never moves or refuses a corner. In any valid order of work, a corner is flagged exactly when:
-    - a measured figure differs from its record length by more than a twentieth of that length; or
-    - between the controls of a chosen single proportion, or either pair of a double one, the change to either side is more than a tenth of the gain to the north or east.
+    - a measured figure differs from its record length by more than a twentieth of that length;
+    - between the controls of a chosen single proportion, or either pair of a double one, the change to either side is more than a tenth of the gain to the north or east; or
+    - one of its controls is flagged.
 11. A chosen control is the nearest corner on its line that may control, at exactly the sum of the legs. No chosen proportion reaches past a found corner.
 12. Chosen controls alone never form a cycle.
 13. Positions don't depend on the order of adding lines and corners, or on which end a line starts from.
@@ -35,7 +36,6 @@
 - A double proportion's measured lengths are the latitude between its north and south controls, and the departure between its east and west ones.
 - One figure of a report has no exact form: a single proportion's measured length, when that's irrational. The true length is rounded once, to the nearest hundredth of a link or of a foot. It's marked "about", and plays no part in placing the corner.
 - In the report in feet, an operand that two decimals would round is just its exact mixed number, in parentheses. A measured length that's rational, but not in whole hundredths, is written like any other answer, with "≈" and no "about".
-- A flag isn't passed on. A corner that's controlled by a flagged one is judged by its own figures.
 - A line is refused for having no leg, then for its first leg that isn't more than 0, and then for its first corner that's repeated or is already on such a line. The refusal names the line's first corner, the corner that the leg ends at, or that corner.
 - Controls are chosen for every corner with a kind, in the order of adding, before the work is ordered. So a corner that the record doesn't settle is reported ahead of a cycle, a fault in your own order or a fault in any corner's working.
 - A sum of legs that overflows is reported at that stage too, even by `order_of_work`, but only if the record gives that corner all of its controls.

@@ -3,9 +3,9 @@
 
 import ./flags { Figure, flagged_figures }
 import ./lines { Axis }
-import ./method { Method, Position, Restoration }
+import ./method { Method, Position, Restoration, listed_controls }
 
-pub type Check = off_record(Figure) | off_course(Span)
+pub type Check = off_record(Figure) | off_course(Span) | flagged_control(Text)
 
 // Two controls that should lie along an axis, from the south or west one to the other.
 pub data Span { from: Text, to: Text, axis: Axis }
@@ -17,18 +17,35 @@ pub data Clues {
 }
 
 // Returns each restoration's checks, in the report's order. A corner that has any is flagged.
+// A corner's lost controls come before it, so one pass takes a flag as far as it goes.
 pub fn checks_in(
   restorations: [Restoration],
   positions: Map<Text, Position>,
   clues: Clues,
 ) -> List<List<Check>> {
-  restorations.map(restored => checks_of(restored, positions, clues))
+  var all = List<List<Check>>(), flagged = Set<Text>()
+  for restored in restorations {
+    checks = checks_of(restored, positions, clues, flagged)
+    if not checks.is_empty() { flagged.add(restored.corner) }
+    all.push(checks)
+  }
+
+  all
 }
 
-fn checks_of(restored: Restoration, positions: Map<Text, Position>, clues: Clues) -> List<Check> {
+fn checks_of(
+  restored: Restoration,
+  positions: Map<Text, Position>,
+  clues: Clues,
+  flagged: Set<Text>,
+) -> List<Check> {
   var checks = flagged_figures(restored).map(figure => Check.off_record(figure))
   for span in spans_of(restored.method, clues.axes.get(restored.corner)) {
     if span.strays(positions) { checks.push(:off_course(span)) }
+  }
+
+  for (_, control) in listed_controls(restored.method) {
+    if flagged.has(control.corner) { checks.push(:flagged_control(control.corner)) }
   }
 
   checks

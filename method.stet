@@ -38,6 +38,19 @@ pub fn Method.controls(self) -> List<Text> {
   }
 }
 
+// Returns each control with its role, in the order of the report's table of controls.
+pub fn listed_controls(method: Method) -> List<(Text, Control)> {
+  match method {
+    :single(from, to) => [("From", from), ("To", to)]
+    :double(cross) => [
+      ("South", cross.south),
+      ("North", cross.north),
+      ("West", cross.west),
+      ("East", cross.east),
+    ]
+  }
+}
+
 pub fn restore_corner(corner: Str, method: Method, known: Map<Text, Position>) -> Restoration
     fails Problem {
   claim if fails problem {

@@ -7,7 +7,7 @@ import ./length {
   Unit, format_diagonal, format_exactly, format_figure, format_length, format_number,
 }
 import ./lines { Stretch }
-import ./method { Control, Position, Restoration }
+import ./method { Control, Position, Restoration, listed_controls }
 import ./name { format_name }
 import ./proportion { Proportion }
 
@@ -60,19 +60,6 @@ fn indented_table(rows: [List<Text>]) -> Text {
   unicode.format_table(rows, []).lines().map(line => "   {line}\n").join("")
 }
 
-// Returns each control with its role, in the order of the table of controls.
-fn listed_controls(restored: Restoration) -> List<(Text, Control)> {
-  match restored.method {
-    :single(from, to) => [("From", from), ("To", to)]
-    :double(cross) => [
-      ("South", cross.south),
-      ("North", cross.north),
-      ("West", cross.west),
-      ("East", cross.east),
-    ]
-  }
-}
-
 fn control_rows(
   restored: Restoration,
   positions: Map<Text, Position>,
@@ -82,7 +69,7 @@ fn control_rows(
   var rows: List<List<Text>> = [
     ["Control", "Corner", "Status", "Northing", "Easting", "Record distance"],
   ]
-  for (role, Control { corner, record }) in listed_controls(restored) {
+  for (role, Control { corner, record }) in listed_controls(restored.method) {
     Position { northing, easting } = positions.get(corner) else panic("a plat has every control")
     status = if lost.has(corner) { "restored" } else { "found" }
     rows.push([
@@ -106,7 +93,7 @@ fn leg_rows(
 ) -> List<List<Text>> {
   stretches = reaches.get(restored.corner) else return []
   var rows = List<List<Text>>()
-  for (_, Control { corner, record }) in listed_controls(restored) {
+  for (_, Control { corner, record }) in listed_controls(restored.method) {
     stretch = stretches.first_where(each => each.legs().last()?.corner == corner)
       else panic("a chosen control is at the end of a stretch")
     if stretch.legs().size > 1 {
@@ -157,6 +144,7 @@ fn describe(check: Check) -> Text {
     :off_record(figure) => "the measured {figure.name} differs from the record by more than 5%"
     :off_course(Span { from, to, axis }) =>
       "the line from {format_name(from)} to {format_name(to)} doesn't run {axis.forward.name}"
+    :flagged_control(control) => "its control {format_name(control)} is flagged"
   }
 }
 
