@@ -1,8 +1,8 @@
 // Slips that the survey itself shows. Each corner is restored as usual, and flagged.
 
-import corners { Cross, Line, Plat, Position, Survey }
+import corners { Cross, Fraction, Leg, Line, Method, Plat, Position, Survey }
 import corners/length { parse_length }
-import ../helpers { at_feet, line, tie }
+import ../helpers { at, at_feet, line, tie }
 import ./kinds { survey_of }
 
 // Returns each restored corner's Check lines, which have to end its part of both reports.
@@ -149,4 +149,108 @@ test "flagged controls are in the order of the table of controls" {
   survey.add_lost("X", :double(Cross { north: n, south: s, east: e, west: w }))
   expect check_lines(survey.restore())["X"]
     == ["S", "N", "W", "E"].map(name => "its control half {name} is flagged.")
+}
+
+fn past(control: Str, found: Str) -> Text {
+  "the proportion to {control} reaches past the found corner {found}."
+}
+
+fn boundary(method: Method, found: [Str], lost: [Str]) -> Plat {
+  var survey = survey_in_feet([line(:boundary, :north, "A 40 Q 40 S 40 R 40 B")], found, lost)
+  survey.add_lost("S", method)
+  survey.restore()
+}
+
+fn to_the_ends() -> Method { :single(tie("A", 8000), tie("B", 8000)) }
+
+test "a method of your own that reaches past a found corner is flagged" {
+  plat = boundary(to_the_ends(), ["A 0 0", "Q 2700 30", "B 10560 0"], ["R quarter"])
+  checks = check_lines(plat)
+  expect plat.flagged() == ["S", "R"]
+  expect plat.positions["S"] == at_feet("5280", "0") and checks["S"] == [past("A", "Q")]
+  expect plat.positions["R"] == at_feet("7920", "0")
+  expect checks["R"] == ["its control S is flagged."]
+}
+
+test "a method of your own may end at a found corner, or reach past a lost one" {
+  to_q = Method.single(tie("Q", 4000), tie("B", 8000))
+  plat = boundary(to_q, ["A 0 0", "Q 2700 30", "B 10560 0"], ["R quarter"])
+  expect plat.positions["S"] == at_feet("5320", "20") and plat.flagged().is_empty()
+  expect plat.positions["R"] == at_feet("7940", "10")
+
+  both_lost = boundary(to_the_ends(), ["A 0 0", "B 10560 0"], ["Q quarter", "R quarter"])
+  expect both_lost.flagged().is_empty()
+}
+
+test "the first found corner toward each control is named, in the order of the table" {
+  record = each(
+    line(:boundary, :north, "A 20 H 20 Q 40 S 40 R 40 B"),
+    line(:boundary, :south, "B 40 R 40 S 40 Q 20 H 20 A"),
+  )
+
+  found = ["A 0 0", "H 1320 0", "Q 2700 30", "R 7900 0", "B 10560 0"]
+  var survey = survey_in_feet([record], found, [])
+  survey.add_lost("S", :single(tie("B", 8000), tie("A", 8000)))
+  plat = survey.restore()
+  expect plat.positions["S"] == at_feet("5280", "0") and plat.flagged() == ["S"]
+  expect check_lines(plat)["S"] == [past("B", "R"), past("A", "Q")]
+}
+
+test "a control on another line, or on none, is never reached past" {
+  // T's line runs the same way as S's, and T is as far from its end as A is.
+  var survey = survey_in_feet(
+    [line(:boundary, :north, "A 40 Q 40 S 40 R 40 B"), line(:interior, :north, "T 40 U")],
+    ["Q 2640 0", "R 7920 0", "T 0 0", "V 10560 0"],
+    [],
+  )
+
+  survey.add_lost("S", :single(tie("T", 8000), tie("V", 8000)))
+  expect survey.restore().flagged().is_empty()
+}
+
+test "a control that's on both of a corner's lines is named once, north-south line first" {
+  (between, named) = each(("P", "P"), ("unknown", "Q"))
+  var survey = survey_in_feet(
+    [line(:interior, :east, "A 40 Q 40 S"), line(:interior, :south, "S 40 {between} 40 A")],
+    ["A 0 0", "P 2640 0", "Q 2640 9", "B 10560 0"],
+    [],
+  )
+
+  survey.add_lost("S", to_the_ends())
+  expect check_lines(survey.restore())["S"] == [past("A", named)]
+}
+
+test "a corner with every sort of Check line has them in order, with its names as elsewhere" {
+  (south, passed) = ("S\r", "")
+  var survey = survey_in_feet([], ["N 6000 2000", "E 0 5280", "W 0 -5280", "F -10560 0"], [])
+  survey.add_found(passed, at_feet("-2640", "0"))
+  legs = [passed, south].map(corner => Leg { record: Fraction(4000), corner })
+  survey.add_line(Line { direction: :south, class: :interior, first: "X", legs })
+  survey.add_lost(south, :single(tie("F", 2), tie(passed, 1)))
+  [n, s, e, w] = ["N", south, "E", "W"].map(name => tie(name, 8000)) else panic("four")
+  survey.add_lost("X", :double(Cross { north: n, south: s, east: e, west: w }))
+
+  shown = "\"S\u{fffd}\""
+  expect check_lines(survey.restore())["X"] == [
+    off_latitude,
+    "the line from {shown} to N doesn't run north.",
+    past(shown, `""`),
+    "its control {shown} is flagged.",
+  ]
+}
+
+test "a long run of corners with methods of their own is judged without a walk for each" {
+  (count, found) = (20_000, 15_000)
+  var survey = survey_in_feet([], ["0 0 0"], [])
+  legs = List.filled_by(count, leg => Leg { record: Fraction(1), corner: "{leg + 1}" })
+  survey.add_line(Line { direction: :north, class: :interior, first: "0", legs })
+  for n in 1..=count {
+    if n == found or n == count {
+      survey.add_found("{n}", at(n, 0))
+    } else {
+      survey.add_lost("{n}", :single(tie("0", n), tie("{count}", count - n)))
+    }
+  }
+
+  expect survey.restore().flagged().size == count - 2
 }
