@@ -40,6 +40,19 @@ fn direction_checks(survey: Survey, lines: [Line], plat: Plat, work: Restoration
     })
 }
 
+fn reach_check(survey: Survey, lines: [Line], corner: Text, control: Text) -> Text? {
+  if not survey.lost.has(corner) { return none }
+  for names in lines.map(corners_on) {
+    (some(from), some(to)) = (names.find(corner), names.find(control)) else continue
+    between = if from < to { copy names[from + 1..to] } else { names[to + 1..from].reversed() }
+    if between.first_where(name => survey.found.has(name)) is some(found) {
+      return "the proportion to {control} reaches past the found corner {found}."
+    }
+  }
+
+  none
+}
+
 // Checks which corners are flagged, and why, and returns all of their Check lines. The lines on
 // measured figures are taken as they come, since examiner.tests works those out.
 pub fn expect_checks(survey: Survey, lines: [Line], plat: Plat) -> List<Text> {
@@ -49,6 +62,7 @@ pub fn expect_checks(survey: Survey, lines: [Line], plat: Plat) -> List<Text> {
     controls = in_table_order(work.method)
     expected = printed[work.corner].filter(check => check.starts_with("the measured"))
       + direction_checks(survey, lines, plat, work)
+      + controls.filter_map(control => reach_check(survey, lines, work.corner, control))
       + controls.filter(name => flagged.has(name)).map(name => "its control {name} is flagged.")
     expect printed[work.corner] == expected
     if not expected.is_empty() { flagged.push(work.corner) }
@@ -164,7 +178,7 @@ test "a random survey with slips has just the model's Check lines, in any order 
   }
 
   expect restored >= 200
-  for words in ["measured", "run north", "run east", "is flagged"] {
+  for words in ["measured", "run north", "run east", "reaches past", "is flagged"] {
     expect checks.count(check => check.contains(words)) >= 20
   }
 }

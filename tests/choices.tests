@@ -5,6 +5,7 @@ import corners { Control, Cross, Fraction, Kind, Leg, Line, Method, Problem, Sur
 import random
 import corners/length { format_length, format_number }
 import ../helpers { at, tie }
+import ./checks { expect_checks }
 
 // A row and a column. Every third row and column has a line, and corners are only on those.
 type Spot = (Int, Int)
@@ -212,14 +213,20 @@ fn GridLine.for_package(self, index: Int, runs_north: Bool, is_reversed: Bool) -
   }
 }
 
-// The lines are given from either end, in any order, among the corners.
-fn Grid.with_lines(self, edit rng: random.Rng, spots: [Spot]) -> Survey {
-  var lines = List<Line>(), survey = Survey()
+// Each line is given from either end.
+fn Grid.lines(self, edit rng: random.Rng) -> List<Line> {
+  var lines = List<Line>()
   for index, line in @rows {
     lines.push(line.for_package(index, false, rng.below(2) == 0))
   }
 
   for index, line in @columns { lines.push(line.for_package(index, true, rng.below(2) == 0)) }
+  lines
+}
+
+// The lines are given in any order, among the corners.
+fn Grid.with_lines(self, edit rng: random.Rng, spots: [Spot]) -> Survey {
+  var lines = @lines(edit rng), survey = Survey()
   rng.shuffle(edit lines)
   for spot in spots {
     if rng.below(8) == 0 and lines.pop() is some(line) { survey.add_line(line) }
@@ -230,8 +237,13 @@ fn Grid.with_lines(self, edit rng: random.Rng, spots: [Spot]) -> Survey {
   survey
 }
 
-// A report's lines, without the padding that lines up its columns.
-fn unpadded(report: Str) -> List<Text> { report.lines().map(line => line.words().list().join(" ")) }
+// A report's lines, without the padding that lines up its columns. Checks that may depend on the
+// record lines are left out, since the survey that's given by hand has none.
+fn unpadded(report: Str) -> List<Text> {
+  report.lines()
+    .map(line => line.words().list().join(" "))
+    .filter(line => not line.starts_with("Check:") or line.starts_with("Check: the measured"))
+}
 
 // Returns the words of the refusal, or "restored".
 fn check_grid(seed: u64, slips: Int) -> Text {
@@ -252,7 +264,7 @@ fn check_grid(seed: u64, slips: Int) -> Text {
 
   plat = survey.restore()
   expect plat.positions == expected.positions and plat.restorations == expected.restorations
-  expect plat.flagged() == expected.flagged() and survey.order_of_work() == by_hand.order_of_work()
+  expect survey.order_of_work() == by_hand.order_of_work()
 
   var lines = List<Text>(), step = 0
   for line in unpadded(expected.report()) {
@@ -267,6 +279,7 @@ fn check_grid(seed: u64, slips: Int) -> Text {
   expect unpadded(plat.report()) == lines
   rng.shuffle(edit spots)
   expect grid.with_lines(edit rng, spots).restore().positions == plat.positions
+  _ = expect_checks(survey, grid.lines(edit rng), plat)
   "restored"
 }
 
