@@ -15,7 +15,8 @@
 9. Of the 24 ways to label four controls, at most one is ever accepted. Controls are never relabeled for the caller.
 10. A flag never moves or refuses a corner. In any valid order of work, a corner is flagged exactly when:
     - a measured figure differs from its record length by more than a twentieth of that length;
-    - between the controls of a chosen single proportion, or either pair of a double one, the change to either side is more than a tenth of the gain to the north or east; or
+    - between the controls of a chosen single proportion, or either pair of a double one, the change to either side is more than a tenth of the gain to the north or east;
+    - it has a method of its own, and is on a record line with one of its controls, with a found corner between them; or
     - one of its controls is flagged.
 11. A chosen control is the nearest corner on its line that may control, at exactly the sum of the legs. No chosen proportion reaches past a found corner.
 12. Chosen controls alone never form a cycle.
@@ -39,7 +40,7 @@
 - A line is refused for having no leg, then for its first leg that isn't more than 0, and then for its first corner that's repeated or is already on such a line. The refusal names the line's first corner, the corner that the leg ends at, or that corner.
 - Controls are chosen for every corner with a kind, in the order of adding, before the work is ordered. So a corner that the record doesn't settle is reported ahead of a cycle, a fault in your own order or a fault in any corner's working.
 - A sum of legs that overflows is reported at that stage too, even by `order_of_work`, but only if the record gives that corner all of its controls.
-- A method of your own is never compared with the record lines, so it may reach past a found corner.
+- If a control is on both of a corner's lines, and each has a found corner between the two, there's one Check line, which names the found corner on the north-south line.
 - A name on a line that's neither found nor lost is only refused if it's chosen as a control.
 - A length in text needs its unit: ch, chs, chain or chains, and lk, lks, link or links, or else ft, foot or feet alone. Its numbers may have any number of digits.
 - A length in feet overflows only if it doesn't fit once it's in links. Writing in feet never overflows.

@@ -5,7 +5,12 @@ import ./flags { Figure, flagged_figures }
 import ./lines { Axis }
 import ./method { Method, Position, Restoration, listed_controls }
 
-pub type Check = off_record(Figure) | off_course(Span) | flagged_control(Text)
+pub type Check =
+  | off_record(Figure)
+  | off_course(Span)
+  // A control, and the first found corner on the way to it.
+  | reaches_past(Text, Text)
+  | flagged_control(Text)
 
 // Two controls that should lie along an axis, from the south or west one to the other.
 pub data Span { from: Text, to: Text, axis: Axis }
@@ -14,6 +19,8 @@ pub data Span { from: Text, to: Text, axis: Axis }
 pub data Clues {
   // The way that each chosen single proportion runs.
   axes: Map<Text, Axis>,
+  // For a corner with a method of its own and one of its controls, the first found corner between.
+  passed: Map<(Text, Text), Text>,
 }
 
 // Returns each restoration's checks, in the report's order. A corner that has any is flagged.
@@ -44,7 +51,14 @@ fn checks_of(
     if span.strays(positions) { checks.push(:off_course(span)) }
   }
 
-  for (_, control) in listed_controls(restored.method) {
+  controls = listed_controls(restored.method)
+  for (_, control) in controls {
+    if clues.passed.get((restored.corner, control.corner)) is some(found) {
+      checks.push(:reaches_past(control.corner, found))
+    }
+  }
+
+  for (_, control) in controls {
     if flagged.has(control.corner) { checks.push(:flagged_control(control.corner)) }
   }
 

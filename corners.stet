@@ -21,6 +21,7 @@ import ./method as methods {
   extends, is_within_controls, obeys, only_one_position_obeys, restore_corner, stays_faulty,
   stays_sound,
 }
+import ./passing { passed_corners }
 import ./problem
 import ./proportion
 import ./report { write_report }
@@ -230,7 +231,8 @@ internal fn Survey.plan(self) -> Plan fails Problem {
     }
   }
 
-  Plan { found: @found, lost, reaches, clues: Clues { axes } }
+  clues = Clues { axes, passed: passed_corners(@lost, @found, @record) }
+  Plan { found: @found, lost, reaches, clues }
 }
 
 fn Plan.order_of_work(self) -> List<Text> fails Problem {

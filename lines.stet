@@ -115,6 +115,15 @@ pub fn Record.outward(self, corner: Str, direction: Direction) -> Stretch? {
   if direction.is_forward { place.forward } else { place.backward }
 }
 
+// Whether following the record this way from a corner comes to the target.
+pub fn Record.leads_to(self, corner: Str, direction: Direction, target: Str) -> Bool {
+  ahead = @outward(corner, direction) else return false
+  beyond = @outward(target, direction) else return false
+
+  // If they're on one line, the legs that the target has left say where on it to look.
+  ahead.legs().get(ahead.legs().size - beyond.legs().size - 1)?.corner == target
+}
+
 fn Line.corners(self) -> List<Text> {
   claim result.size == @legs.size + 1 and every at, corner in result { corner == @corner_at(at) }
 

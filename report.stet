@@ -144,6 +144,8 @@ fn describe(check: Check) -> Text {
     :off_record(figure) => "the measured {figure.name} differs from the record by more than 5%"
     :off_course(Span { from, to, axis }) =>
       "the line from {format_name(from)} to {format_name(to)} doesn't run {axis.forward.name}"
+    :reaches_past(control, found) =>
+      "the proportion to {format_name(control)} reaches past the found corner {format_name(found)}"
     :flagged_control(control) => "its control {format_name(control)} is flagged"
   }
 }
