@@ -122,6 +122,12 @@ test "a refusal quotes the text, and shows what a length looks like" {
     and "{problem}" == `"40 m" isn't a length such as 40.12 ch or 40 ch 12 1/2 lk`
 }
 
+test "a refusal replaces the text's control characters, and carries the exact text" {
+  expect parse_length("40 x\rch") fails NotALength(problem)
+    and problem.text == "40 x\rch"
+    and "{problem}" == "\"40 x\u{fffd}ch\" isn't a length such as 40.12 ch or 40 ch 12 1/2 lk"
+}
+
 test "a length that needs more than 128 bits is reported" {
   expect parse_length("0.{"0".repeat(37)}1 lk") succeeds
   expect parse_length("0.{"0".repeat(38)}1 lk") fails Overflow {}

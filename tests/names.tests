@@ -73,3 +73,14 @@ test "a tab or a line break at an end is quoted too, though the report replaces 
   expect texts[0].starts_with("corner \"{name}\": ")
   expect texts[6..].all(report => report.contains(" \"{replaced}\""))
 }
+
+test "a refusal replaces a name's control characters, and carries the exact name" {
+  (name, shown) = each(("B\r", "\"B\u{fffd}\""), ("B\u{1b}[2Jx", "B\u{fffd}[2Jx"))
+  var survey = Survey()
+  survey.add_found("A", at(0, 0))
+  survey.add_found("B", at(8000, 0))
+  survey.add_lost("M", :single(tie("A", 4000), tie(name, 4000)))
+  expect survey.restore() fails problem
+    and problem.reason == :unknown_control(name)
+    and "{problem}" == "corner M: its control {shown} is neither found nor lost"
+}
