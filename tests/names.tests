@@ -1,7 +1,9 @@
-// A name that's empty, or has white space at either end, is printed in quotes.
+// A name that's empty, or has white space at either end, is printed in quotes, and its control
+// characters are replaced.
 
 import corners { Cross, Problem, Reason, Survey }
 import unicode
+import corners/length { NotALength }
 import ../helpers { at, tie }
 
 test "a stray space shows in a refusal, and in the report" {
@@ -66,11 +68,11 @@ test "a name is quoted everywhere if it's empty or has white space at an end, an
   expect_shown_as(name, if is_plain { name } else { "\"{name}\"" })
 }
 
-test "a tab or a line break at an end is quoted too, though the report replaces it" {
+test "a tab or a line break at an end is quoted too, though it's replaced" {
   space = each("\t", "\n", "\r", "\u{b}", "\u{85}")
   (name, replaced) = each(("A{space}", "A\u{fffd}"), ("{space}A", "\u{fffd}A"))
   texts = texts_with(name)
-  expect texts[0].starts_with("corner \"{name}\": ")
+  expect texts[0].starts_with("corner \"{replaced}\": ")
   expect texts[6..].all(report => report.contains(" \"{replaced}\""))
 }
 
@@ -83,4 +85,36 @@ test "a refusal replaces a name's control characters, and carries the exact name
   expect survey.restore() fails problem
     and problem.reason == :unknown_control(name)
     and "{problem}" == "corner M: its control {shown} is neither found nor lost"
+}
+
+// These are Unicode's control characters, and its two other ways to end a line.
+fn is_one_clean_line(text: Str) -> Bool {
+  not text.char_list().any(c => Int(c) is 0..=0x1f | 0x7f..=0x9f | 0x2028 | 0x2029)
+}
+
+test "any refusal's text is one line, with no control character" (problem: Problem, text: Text) {
+  expect is_one_clean_line("{problem}") and is_one_clean_line("{NotALength { text }}")
+}
+
+// The report leaves these invisible marks out, and doesn't replace them.
+const marks: List<Text> = ["\u{61c}", "\u{200e}", "\u{200f}"]
+
+test "refusals replace just the characters that the report replaces, of all that there are" {
+  for block in 0..0x110 {
+    characters = List
+      .filled_by(0x1000, low => Char.of(u32(block * 0x1000 + low)))
+      .filter_map(c => c.map(each => "{each}"))
+    name = "<{characters.filter(c => not marks.has(c)).join("")}>"
+    texts = texts_with(name)
+    (_, some(rest)) = texts[6].cut_text("   North    ") else panic("the name is a north control")
+    shown = rest.cut_text("  found").0
+    expect is_one_clean_line(shown) and shown.char_count() == name.char_count()
+    expect texts[..6] == texts_with("@")[..6].map(text => text.replace("@", shown))
+    expect "{NotALength { text: name }}".starts_with("\"{shown}\" isn't a length")
+  }
+}
+
+test "a refusal keeps a name's invisible marks" {
+  name = "A{each(marks)}"
+  expect texts_with(name)[0].starts_with("corner {name}: ")
 }
