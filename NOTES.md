@@ -25,12 +25,14 @@
 15. A corner is on at most one north-south line and one east-west line, once each. A line that's refused leaves the survey unchanged.
 16. A length that's read in feet is exact, at 66 to a chain, and gives the same positions, flags and refusals as that length in links.
 17. A length that's written in feet is within half a hundredth of a foot of the true one, however large it is.
+18. A refusal's text is one line, with no control character.
 
 ## Other rules
 - The first problem fails the whole survey, so there's never a partial plat. So a mislabeled corner hides any fault of a later one. If there are several cycles, one is reported, with just the corners that are on it.
 - A corner that controls itself is a cycle, and so are two lost corners on one line whose own methods have them control each other. Give those kinds, or tie each to the found corners, with the record distances added up.
 - If an order of work leaves out a lost control, the problem names the first corner that needs it, as if the control came later.
-- Names are compared exactly as they're spelled, and each can be added once. In the report, a line break or other control character in a name becomes U+FFFD.
+- Names are compared exactly as they're spelled, and each can be added once.
+- In the report and in a refusal's text, a control character, a line or paragraph separator, or a direction override, embedding or isolate becomes U+FFFD. The invisible marks U+061C, U+200E and U+200F aren't replaced: the report leaves them out, and a refusal keeps them.
 - The white space that puts a name in quotes is any of Unicode's, such as a tab, a line break or a no-break space. Nothing inside the quotes is escaped.
 - Lost corners, with methods or kinds, are restored in the order that they were added, except that a corner's lost controls go before it.
 - Overflow is reported if any figure of the working doesn't fit in lowest terms: the record length, the ratio, the measured latitude or departure, the offset or the position.

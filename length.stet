@@ -4,6 +4,7 @@ pub module
 
 import big { Integer, Nat }
 import ./fraction { Fraction, Overflow, Rational }
+import ./name { printable }
 
 const links_per_chain = 100
 const feet_per_chain = 66
@@ -23,7 +24,7 @@ pub data NotALength { text: Text }
 
 NotALength is Shown {
   fn text(self) -> Text {
-    "\"{@text}\" isn't a length such as 40.12 ch or 40 ch 12 1/2 lk"
+    "\"{printable(@text)}\" isn't a length such as 40.12 ch or 40 ch 12 1/2 lk"
   }
 }
 

@@ -1,8 +1,20 @@
-// How a corner's name is printed, in the report and in refusals.
+// How a corner's name, or other text from the caller, is printed in the report and in refusals.
 
 import unicode
 
 // Names are exact, so quotes show the white space that would otherwise make two of them look alike.
 pub fn format_name(name: Str) -> Text {
   if name.is_empty() or unicode.trim(name) != name { "\"{name}\"" } else { name }
+}
+
+// Replaces the characters that the report's tables do, since they could break a line or command a
+// terminal. The tables don't replace the three invisible direction marks.
+pub fn printable(text: Str) -> Text {
+  var shown = ""
+  for c in text.chars {
+    is_mark = c is '\u{61c}' | '\u{200e}' | '\u{200f}'
+    shown.push_char(if c.is_unsafe_to_print() and not is_mark { '\u{fffd}' } else { c })
+  }
+
+  shown
 }

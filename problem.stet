@@ -2,7 +2,7 @@
 
 import ./fraction { Overflow }
 import ./lines { Axis, Direction }
-import ./name { format_name }
+import ./name { format_name, printable }
 
 pub data Problem { corner: Text, reason: Reason }
 
@@ -68,6 +68,6 @@ Problem is Shown {
         "its control {format_name(control)} doesn't come before it in the order of work"
     }
 
-    "corner {format_name(@corner)}: {detail}"
+    printable("corner {format_name(@corner)}: {detail}")
   }
 }

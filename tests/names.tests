@@ -100,14 +100,14 @@ test "any refusal's text is one line, with no control character" (problem: Probl
 const marks: List<Text> = ["\u{61c}", "\u{200e}", "\u{200f}"]
 
 test "refusals replace just the characters that the report replaces, of all that there are" {
-  for block in 0..0x110 {
+  for block in 0..0x880 {
     characters = List
-      .filled_by(0x1000, low => Char.of(u32(block * 0x1000 + low)))
+      .filled_by(0x200, low => Char.of(u32(block * 0x200 + low)))
       .filter_map(c => c.map(each => "{each}"))
     name = "<{characters.filter(c => not marks.has(c)).join("")}>"
     texts = texts_with(name)
     (_, some(rest)) = texts[6].cut_text("   North    ") else panic("the name is a north control")
-    shown = rest.cut_text("  found").0
+    shown = rest.cut_text("  found").0.trim_end()
     expect is_one_clean_line(shown) and shown.char_count() == name.char_count()
     expect texts[..6] == texts_with("@")[..6].map(text => text.replace("@", shown))
     expect "{NotALength { text: name }}".starts_with("\"{shown}\" isn't a length")
