@@ -9,11 +9,10 @@ must only panic explicitly
 part proofs/corners
 
 import graph
-import ./checks { Clues, checks_in }
-import ./flags { is_flagged }
+import ./checks { Clues, checks_in, flagged_among }
 import ./fraction
 import ./kinds as ranks {
-  choose_method, chosen_is_not_refused, is_chosen, is_chosen_alike, is_refused_for,
+  choose_method, chosen_axis, chosen_is_not_refused, is_chosen, is_chosen_alike, is_refused_for,
   only_one_is_chosen,
 }
 import ./lines { Record, Stretch, keeps_its_lines }
@@ -21,7 +20,7 @@ import ./method as methods {
   extends, is_within_controls, obeys, only_one_position_obeys, restore_corner, stays_faulty,
   stays_sound,
 }
-import ./passing { passed_corners }
+import ./passing { passed_corners, reaches_past }
 import ./problem
 import ./proportion
 import ./report { write_report }
@@ -206,7 +205,7 @@ pub fn Survey.restore_in_order(self, order: [Text]) -> Plat fails Problem {
 
 // Chooses a method for each corner that has a kind, or fails at the first that can't have one.
 internal fn Survey.plan(self) -> Plan fails Problem {
-  claim if succeeds { @is_planned_as(result) }
+  claim if succeeds { @is_planned_as(result) and @has_clues(result.clues) }
   claim if fails problem { @cannot_plan(problem) }
 
   var lost = Map<Text, Method>(), reaches = Map<Text, List<Stretch>>()
@@ -217,6 +216,9 @@ internal fn Survey.plan(self) -> Plan fails Problem {
     }
 
     invariant every name, method in lost { @has_method(name, method) }
+    invariant every name: Text {
+      axes.get(name) == if lost.has(name) { chosen_axis(name, @kinds, @record) } else { none }
+    }
 
     if @kinds.get(corner) is some(kind) {
       choice = choose_method(corner, kind, @kinds, @record) catch reason {
@@ -353,10 +355,12 @@ fn Plan.method_if_ready(self, corner: Str, placed: Map<Text, Position>) -> Metho
 // Returns the corners that have a Check line in the report, in the order of work. They're restored
 // like any other, but may hide a blunder.
 pub fn Plat.flagged(self) -> List<Text> {
-  claim result == flagged_among(@restorations, @positions)
+  claim result == flagged_among(@restorations, @positions, @clues)
 
   var corners = List<Text>()
   for at, reasons in checks_in(@restorations, @positions, @clues) {
+    invariant corners == flagged_among(@restorations[..at], @positions, @clues)
+
     if not reasons.is_empty() { corners.push(@restorations[at].corner) }
   }
 
@@ -406,16 +410,25 @@ pub spec fn Survey.has_method(self, corner: Text, method: Method) -> Bool {
   }
 }
 
+internal spec fn Survey.has_clues(self, clues: Clues) -> Bool {
+  every corner: Text {
+    clues.axes.get(corner) == chosen_axis(corner, @kinds, @record) and every control: Text {
+      clues.passed.has((corner, control)) == reaches_past(corner, control, @lost, @found, @record)
+    }
+  }
+}
+
 pub spec fn Survey.cannot_plan(self, problem: Problem) -> Bool {
   @kinds.has(problem.corner) and is_refused_for(problem.reason, problem.corner, @kinds, @record)
 }
 
-// All that's promised of a plat's positions and working.
+// All that's promised of a plat's positions, working and clues.
 pub spec fn Plan.is_carried_out_in(self, plat: Plat) -> Bool {
   @is_soundly_solved_by(plat.positions)
     and @has_no_solution_but(plat.positions)
     and @keeps_corners_within_controls(plat.positions)
     and @is_worked_in(plat.restorations)
+    and identical(plat.clues, @clues)
 }
 
 // The found corners are where they were measured, each lost one obeys its method, and there are no
@@ -513,10 +526,4 @@ pub spec fn Plan.is_worked_in(self, restorations: [Restoration]) -> Bool {
 pub spec fn follows(restorations: [Restoration], order: [Text]) -> Bool {
   restorations.size == order.size
     and every at, restored in restorations { restored.corner == order[at] }
-}
-
-pub spec fn flagged_among(restorations: [Restoration], positions: Map<Text, Position>) -> [Text] {
-  last = restorations.last() else return []
-  earlier = flagged_among(restorations[..restorations.size - 1], positions)
-  if is_flagged(last.method, positions) { earlier + [last.corner] } else { earlier }
 }

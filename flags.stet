@@ -14,7 +14,7 @@ pub type Figure = length | latitude | departure
 pub fn flagged_figures(restored: Restoration) -> List<Figure> {
   claim every known: Map<Text, Position> {
     if restored.has_exact_working(known) {
-      result.is_empty() == not is_flagged(restored.method, known) and every figure: Figure {
+      result.is_empty() == not is_off_record(restored.method, known) and every figure: Figure {
         result.has(figure) == is_flagged_for(figure, restored.method, known)
       }
     }
@@ -59,7 +59,7 @@ fn is_length_off(latitude: Proportion, departure: Proportion) -> Bool {
 
 // The rest is for claims, and is never compiled.
 
-pub spec fn is_flagged(method: Method, known: Map<Text, Position>) -> Bool {
+pub spec fn is_off_record(method: Method, known: Map<Text, Position>) -> Bool {
   is_flagged_for(:length, method, known)
     or is_flagged_for(:latitude, method, known)
     or is_flagged_for(:departure, method, known)

@@ -23,6 +23,7 @@ pub fn choose_method(corner: Str, kind: Kind, kinds: Map<Text, Kind>, record: Re
     fails Reason {
   proved require kinds.get(corner) == kind
   claim if succeeds { is_chosen(result.method, corner, kinds, record) }
+  claim if succeeds { result.axis == chosen_axis(corner, kinds, record) }
   claim if fails reason { is_refused_for(reason, corner, kinds, record) }
 
   rank = rank_of(corner, kind, record)
@@ -185,6 +186,12 @@ pub spec fn needs(
     2 => record.class_toward(corner, direction) == :boundary
     else => record.class_toward(corner, direction) is not none
   }
+}
+
+// The way that the corner's single proportion runs, if its rank calls for one.
+pub spec fn chosen_axis(corner: Text, kinds: Map<Text, Kind>, record: Record) -> Axis? {
+  if rank_number(corner, kinds, record) is not 2 | 4 | 5 { return none }
+  if needs(corner, :north, kinds, record) { :north_south } else { :east_west }
 }
 
 pub spec fn lacks(

@@ -4,7 +4,7 @@ pub module
 
 import big { Integer, Nat }
 import ./fraction { Fraction, Overflow, Rational }
-import ./name { printable }
+import ./name { is_one_clean_line, printable }
 
 const links_per_chain = 100
 const feet_per_chain = 66
@@ -24,7 +24,9 @@ pub data NotALength { text: Text }
 
 NotALength is Shown {
   fn text(self) -> Text {
-    "\"{printable(@text)}\" isn't a length such as 40.12 ch or 40 ch 12 1/2 lk"
+    claim is_one_clean_line(result)
+
+    printable("\"{@text}\" isn't a length such as 40.12 ch or 40 ch 12 1/2 lk")
   }
 }
 

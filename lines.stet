@@ -44,6 +44,7 @@ pub fn Stretch.first_legs(self, count: Size) -> Stretch {
 data Place { class: LineClass, forward: Stretch, backward: Stretch }
 
 pub type Record { places: Map<(Text, Axis), Place> }
+  claim are_joined(@places)
 
 Record is Equal
 
@@ -102,6 +103,8 @@ pub fn Record.add(edit self, line: Line) fails Problem {
     (forward, backward) = if line.direction.is_forward { (ahead, behind) } else { (behind, ahead) }
     @places[(corner, axis)] = Place { class: line.class, forward, backward }
   }
+
+  proof stays_joined(old @places, @places, line)
 }
 
 // Returns none if the corner has no line along this axis.
@@ -117,6 +120,8 @@ pub fn Record.outward(self, corner: Str, direction: Direction) -> Stretch? {
 
 // Whether following the record this way from a corner comes to the target.
 pub fn Record.leads_to(self, corner: Str, direction: Direction, target: Str) -> Bool {
+  claim result == any leg in @legs_from(corner, direction) { leg.corner == target }
+
   ahead = @outward(corner, direction) else return false
   beyond = @outward(target, direction) else return false
 
@@ -167,6 +172,24 @@ pub spec fn Record.class_toward(self, corner: Text, direction: Direction) -> Lin
 
 spec fn Place.legs_toward(self, direction: Direction) -> [Leg] {
   if direction is :north | :east { @forward.legs() } else { @backward.legs() }
+}
+
+spec fn are_joined(places: Map<(Text, Axis), Place>) -> Bool {
+  opaque
+
+  every corner: Text {
+    every direction: Direction { is_joined(places, corner, direction) }
+  }
+}
+
+// Each corner that's ahead of this one has the rest of this one's legs ahead of it.
+spec fn is_joined(places: Map<(Text, Axis), Place>, corner: Text, direction: Direction) -> Bool {
+  place = places.get((corner, direction.axis)) else return true
+  legs = place.legs_toward(direction)
+  every at, leg in legs {
+    places.get((leg.corner, direction.axis)) is some(next)
+      and next.legs_toward(direction) == legs[at + 1..]
+  }
 }
 
 // This is the place of the line's corner number `at`.

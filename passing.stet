@@ -1,6 +1,6 @@
 // Finds the found corners that the caller's own methods reach past, along the record lines.
 
-import ./lines { Direction, Record }
+import ./lines { Direction, Leg, Record }
 import ./method { Method, Position }
 
 // The first found corner each way from some corners, or none where the line ends first.
@@ -12,9 +12,36 @@ pub fn passed_corners(
   found: Map<Text, Position>,
   record: Record,
 ) -> Map<(Text, Text), Text> {
+  claim every corner: Text {
+    every control: Text {
+      result.has((corner, control)) == reaches_past(corner, control, lost, found, record)
+    }
+  }
+
   var passed = Map<(Text, Text), Text>(), known = FirstFound()
   for corner, method in lost {
-    for control in method.controls() {
+    invariant is_right(known, found, record)
+    invariant every name: Text {
+      every control: Text {
+        passed.has((name, control))
+          == (not _rest.has(name) and reaches_past(name, control, lost, found, record))
+      }
+    }
+
+    spec earlier = passed
+    controls = method.controls()
+    for at, control in controls {
+      invariant is_right(known, found, record)
+      invariant every name: Text {
+        every other: Text {
+          passed.has((name, other))
+            == (earlier.has((name, other))
+              or (name == corner
+                and controls[..at].has(other)
+                and has_found_between(corner, other, found, record)))
+        }
+      }
+
       if first_passed(corner, control, found, record, edit known) is some(name) {
         passed[(corner, control)] = name
       }
@@ -31,6 +58,10 @@ fn first_passed(
   record: Record,
   edit known: FirstFound,
 ) -> Text? {
+  proved require is_right(known, found, record)
+  claim is_right(known, found, record)
+  claim (result is not none) == has_found_between(corner, control, found, record)
+
   for direction in Direction.all {
     first = first_found(corner, direction, found, record, edit known) else continue
     if record.leads_to(first, direction, control) { return first }
@@ -48,6 +79,10 @@ fn first_found(
   record: Record,
   edit known: FirstFound,
 ) -> Text? {
+  proved require is_right(known, found, record)
+  claim is_right(known, found, record)
+  claim result == first_among(record.legs_from(corner, direction), found)
+
   outward = try record.outward(corner, direction)
   legs = outward.legs()
   stop = legs.find_where(leg => found.has(leg.corner) or known.has((leg.corner, direction)))
@@ -57,6 +92,60 @@ fn first_found(
     first = if found.has(reached) { reached } else { known[(reached, direction)] }
   }
 
-  for leg in legs[..stop else legs.size] { known[(leg.corner, direction)] = first }
+  for at, leg in legs[..stop else legs.size] {
+    invariant is_right(known, found, record)
+
+    proof record.goes_on_from(corner, direction, at)
+    proof same_first(legs, at + 1, found)
+    known[(leg.corner, direction)] = first
+  }
+
   first
+}
+
+// The rest is for claims, and is never compiled.
+
+// The rule itself. `lost` has the corners with methods of their own.
+pub spec fn reaches_past(
+  corner: Text,
+  control: Text,
+  lost: Map<Text, Method>,
+  found: Map<Text, Position>,
+  record: Record,
+) -> Bool {
+  lost.get(corner) is some(method)
+    and method.has_control(control)
+    and has_found_between(corner, control, found, record)
+}
+
+// Following the record from the corner comes to a found one, and later to the control.
+spec fn has_found_between(
+  corner: Text,
+  control: Text,
+  found: Map<Text, Position>,
+  record: Record,
+) -> Bool {
+  opaque
+
+  any direction: Direction { passes(record.legs_from(corner, direction), control, found) }
+}
+
+spec fn passes(legs: [Leg], control: Text, found: Map<Text, Position>) -> Bool {
+  any last in 0..legs.size {
+    legs[last].corner == control and any at in 0..last { found.has(legs[at].corner) }
+  }
+}
+
+spec fn first_among(legs: [Leg], found: Map<Text, Position>) -> Text? {
+  at = try legs.find_where(leg => found.has(leg.corner))
+  legs[at].corner
+}
+
+spec fn is_right(known: FirstFound, found: Map<Text, Position>, record: Record) -> Bool {
+  every key, first in known { first == first_among(record.legs_from(key.0, key.1), found) }
+}
+
+proof fn same_first(legs: [Leg], skipped: Int, found: Map<Text, Position>) {
+  require 0 <= skipped <= legs.size, every at in 0..skipped { not found.has(legs[at].corner) }
+  claim first_among(legs[skipped..], found) == first_among(legs, found)
 }

@@ -2,7 +2,7 @@
 
 import ./fraction { Overflow }
 import ./lines { Axis, Direction }
-import ./name { format_name, printable }
+import ./name { format_name, is_one_clean_line, printable }
 
 pub data Problem { corner: Text, reason: Reason }
 
@@ -38,6 +38,8 @@ pub type Reason =
 
 Problem is Shown {
   fn text(self) -> Text {
+    claim is_one_clean_line(result)
+
     detail = match @reason {
       :duplicate => "the survey already has a corner of that name"
       :unknown_control(control) => "its control {format_name(control)} is neither found nor lost"

@@ -1,13 +1,17 @@
 // Laws that compare several calls, or rule out a harm. This file is only here for its proofs.
 
-import ./corners {
-  Control, Cross, Direction, Line, Plan, Plat, Position, Restoration, Survey, both_have_plans,
-  flagged_among, follows, plan_has_the_method, same_plans,
+import ./checks {
+  flagged_among, is_flagged_after, is_off_course, parts_run_alike, runs_off, shows_a_slip,
 }
-import ./flags { is_flagged, is_near_record, unflagged_is_near }
-import ./kinds { controls_outrank, is_control, length_of, rank_number }
-import ./lines { Leg, are_among, same_lines_match }
+import ./corners {
+  Control, Cross, Direction, Line, Method, Plan, Plat, Position, Survey, both_have_plans, follows,
+  plan_has_the_method, same_plans,
+}
+import ./flags { is_off_record, is_near_record, unflagged_is_near }
+import ./kinds { chosen_axis, controls_outrank, is_control, length_of, rank_number }
+import ./lines { Axis, Leg, are_among, same_lines_match }
 import ./method { only_one_labeling_is_sound, share_controls, share_labels }
+import ./passing { reaches_past }
 
 // Restoring the same corners in any valid order gives the same positions, whether the caller or the
 // package chooses the order.
@@ -113,21 +117,52 @@ pub proof fn only_one_labeling_is_accepted(
   }
 }
 
-// A plat's flagged corners are just the lost ones that the rule flags, each once, in the order of
+// A plat's flagged corners are just the lost ones that the rules flag, each once, in the order of
 // work.
-pub proof fn flags_follow_the_rule(survey: Survey, order: [Text]) {
+pub proof fn flags_follow_the_rules(survey: Survey, order: [Text]) {
   claim if survey.restore_in_order(order) returns plat {
-    plat.flagged() == flagged_by_rule(survey.plan(), order, plat.positions)
+    are_flagged_by_rule(plat.flagged(), survey, survey.plan(), plat.positions)
+      and are_in_order(plat.flagged(), order)
+  }
+
+  claim if survey.restore() returns plat {
+    are_flagged_by_rule(plat.flagged(), survey, survey.plan(), plat.positions)
+      and are_in_order(plat.flagged(), plat.restorations.map(each => each.corner))
   }
 
   if survey.plan() returns plan {
-    prove every plat: Plat {
-      if follows(plat.restorations, order) and plan.is_worked_in(plat.restorations) {
-        flagged_among(plat.restorations, plat.positions)
-          == flagged_by_rule(plan, order, plat.positions)
-      }
-    } by {
-      flagged_in_order(plan, order, plat.restorations, plat.positions)
+    if survey.restore_in_order(order) returns plat {
+      plat_is_flagged_by_rule(survey, plan, plat, order)
+    }
+
+    if survey.restore() returns plat {
+      plat_is_flagged_by_rule(survey, plan, plat, plat.restorations.map(each => each.corner))
+    }
+  }
+}
+
+// The same corners are flagged in any valid order, whether the caller or the package chooses it.
+pub proof fn order_changes_no_flag(survey: Survey, a_order: [Text], b_order: [Text]) {
+  claim if survey.restore_in_order(a_order) returns one
+      and survey.restore_in_order(b_order) returns other {
+    every corner: Text { one.flagged().has(corner) == other.flagged().has(corner) }
+  }
+
+  claim if survey.restore() returns one and survey.restore_in_order(b_order) returns other {
+    every corner: Text { one.flagged().has(corner) == other.flagged().has(corner) }
+  }
+
+  order_makes_no_difference(survey, survey, a_order, b_order)
+  if survey.plan() returns plan and survey.restore_in_order(b_order) returns other {
+    plat_is_flagged_by_rule(survey, plan, other, b_order)
+    if survey.restore_in_order(a_order) returns one {
+      plat_is_flagged_by_rule(survey, plan, one, a_order)
+      same_flags(survey, plan, one, other, b_order)
+    }
+
+    if survey.restore() returns one {
+      plat_is_flagged_by_rule(survey, plan, one, one.restorations.map(each => each.corner))
+      same_flags(survey, plan, one, other, b_order)
     }
   }
 }
@@ -136,9 +171,31 @@ pub proof fn flags_follow_the_rule(survey: Survey, order: [Text]) {
 pub proof fn no_blunder_goes_unflagged(plan: Plan, positions: Map<Text, Position>) {
   require plan.is_solved_by(positions)
   claim every corner, method in plan.lost {
-    is_flagged(method, positions) or is_near_record(positions[corner], method, positions)
+    is_off_record(method, positions) or is_near_record(positions[corner], method, positions)
   } by {
-    if not is_flagged(method, positions) { unflagged_is_near(positions[corner], method, positions) }
+    if not is_off_record(method, positions) {
+      unflagged_is_near(positions[corner], method, positions)
+    }
+  }
+}
+
+// No monument is set in the wrong direction from either control of a chosen single proportion,
+// unless the rule flags it.
+pub proof fn no_stray_goes_unflagged(
+  plan: Plan,
+  positions: Map<Text, Position>,
+  corner: Text,
+  axis: Axis,
+) {
+  require plan.is_solved_by(positions)
+  claim if plan.lost.get(corner) is some(:single(from, to)) {
+    is_off_course(:single(from, to), axis, positions)
+      or not (runs_off(from.corner, corner, axis, positions)
+        or runs_off(corner, to.corner, axis, positions))
+  }
+
+  if plan.lost.get(corner) is some(:single(from, to)) {
+    parts_run_alike(corner, from, to, axis, positions)
   }
 }
 
@@ -196,23 +253,141 @@ proof fn control_is_in_reach(survey: Survey, control: Control, corner: Text, dir
   claim is_in_reach(survey, control, survey.record.legs_from(corner, direction))
 }
 
-proof fn flagged_in_order(
+// The rules on flags, from the survey itself. The flagged corners are those that break one.
+spec fn are_flagged_by_rule(
+  flagged: [Text],
+  survey: Survey,
   plan: Plan,
-  order: [Text],
-  restorations: [Restoration],
   positions: Map<Text, Position>,
-) {
-  require follows(restorations, order)
-  require every restored in restorations { plan.lost.get(restored.corner) == restored.method }
-  claim flagged_among(restorations, positions) == flagged_by_rule(plan, order, positions)
+) -> Bool {
+  opaque
 
-  if order.size > 0 {
-    flagged_in_order(plan, order[..order.size - 1], restorations[..order.size - 1], positions)
+  every corner: Text {
+    flagged.has(corner)
+      == (plan.lost.get(corner) is some(method)
+        and (breaks_a_rule(survey, corner, method, positions)
+          or any tie in method.ties() { flagged.has(tie.corner) }))
   }
 }
 
-spec fn flagged_by_rule(plan: Plan, order: [Text], positions: Map<Text, Position>) -> [Text] {
-  order.filter(corner => plan.lost.get(corner) is some(method) and is_flagged(method, positions))
+spec fn breaks_a_rule(
+  survey: Survey,
+  corner: Text,
+  method: Method,
+  positions: Map<Text, Position>,
+) -> Bool {
+  opaque
+
+  is_off_record(method, positions)
+    or is_off_course(method, chosen_axis(corner, survey.kinds, survey.record), positions)
+    or any tie in method.ties() {
+      reaches_past(corner, tie.corner, survey.lost, survey.found, survey.record)
+    }
+}
+
+spec fn are_in_order(flagged: [Text], order: [Text]) -> Bool {
+  flagged == order.filter(corner => flagged.has(corner))
+}
+
+proof fn plat_is_flagged_by_rule(survey: Survey, plan: Plan, plat: Plat, order: [Text]) {
+  require survey.has_clues(plat.clues), plan.is_valid_order(order)
+  require follows(plat.restorations, order), plan.is_worked_in(plat.restorations)
+
+  spec flagged = flagged_among(plat.restorations, plat.positions, plat.clues)
+  claim are_flagged_by_rule(flagged, survey, plan, plat.positions) and are_in_order(flagged, order)
+
+  flagged_so_far(plan, plat, order, order.size)
+  prove every corner, method in plan.lost {
+    shows_a_slip(corner, method, plat.positions, plat.clues)
+      == breaks_a_rule(survey, corner, method, plat.positions)
+  }
+}
+
+// A corner's flag is settled in its turn, since no later corner is one of its controls.
+proof fn flagged_so_far(plan: Plan, plat: Plat, order: [Text], done: Int) {
+  require 0 <= done <= order.size, plan.is_valid_order(order), follows(plat.restorations, order)
+  require every restored in plat.restorations { plan.lost.get(restored.corner) == restored.method }
+
+  spec flagged = flagged_among(plat.restorations[..done], plat.positions, plat.clues)
+  claim every corner in flagged { order[..done].has(corner) }
+  claim every at in 0..done {
+    flagged.has(order[at])
+      == is_flagged_after(flagged, plat.restorations[at], plat.positions, plat.clues)
+  }
+
+  claim are_in_order(flagged, order[..done])
+
+  if done > 0 {
+    flagged_so_far(plan, plat, order, done - 1)
+    earlier = flagged_among(plat.restorations[..done - 1], plat.positions, plat.clues)
+    stays_in_order(earlier, flagged, order[..done - 1], order[done - 1])
+    prove order[..done] == order[..done - 1] + [order[done - 1]]
+  }
+}
+
+proof fn stays_in_order(earlier: [Text], flagged: [Text], order: [Text], next: Text) {
+  require are_in_order(earlier, order), not order.has(next)
+  require flagged == earlier or flagged == earlier + [next]
+  claim are_in_order(flagged, order + [next])
+
+  filter_same(order, corner => earlier.has(corner), corner => flagged.has(corner))
+  filter_join(order, [next], corner => flagged.has(corner))
+}
+
+proof fn same_flags(survey: Survey, plan: Plan, one: Plat, other: Plat, order: [Text]) {
+  spec a = flagged_among(one.restorations, one.positions, one.clues)
+  spec b = flagged_among(other.restorations, other.positions, other.clues)
+
+  require plan.is_valid_order(order), one.positions == other.positions
+  require are_flagged_by_rule(a, survey, plan, one.positions)
+  require are_flagged_by_rule(b, survey, plan, other.positions)
+
+  claim every corner: Text { a.has(corner) == b.has(corner) }
+
+  prove every corner, method in plan.lost {
+    breaks_a_rule(survey, corner, method, one.positions)
+      == breaks_a_rule(survey, corner, method, other.positions)
+  } by {
+    is_judged_alike(
+      method,
+      chosen_axis(corner, survey.kinds, survey.record),
+      one.positions,
+      other.positions,
+    )
+  }
+
+  prove are_flagged_by_rule(b, survey, plan, one.positions)
+  agree_so_far(a, b, survey, plan, one.positions, order, order.size)
+}
+
+proof fn is_judged_alike(
+  method: Method,
+  axis: Axis?,
+  a: Map<Text, Position>,
+  b: Map<Text, Position>,
+) {
+  require a == b
+  claim is_off_record(method, a) == is_off_record(method, b)
+  claim is_off_course(method, axis, a) == is_off_course(method, axis, b)
+
+  prove every tie in method.ties() { a.get(tie.corner) == b.get(tie.corner) }
+}
+
+proof fn agree_so_far(
+  a: [Text],
+  b: [Text],
+  survey: Survey,
+  plan: Plan,
+  positions: Map<Text, Position>,
+  order: [Text],
+  done: Int,
+) {
+  require 0 <= done <= order.size, plan.is_valid_order(order)
+  require are_flagged_by_rule(a, survey, plan, positions),
+    are_flagged_by_rule(b, survey, plan, positions)
+  claim every corner in order[..done] { a.has(corner) == b.has(corner) }
+
+  if done > 0 { agree_so_far(a, b, survey, plan, positions, order, done - 1) }
 }
 
 proof fn same_solutions(a: Plan, b: Plan, positions: Map<Text, Position>) {

@@ -33,6 +33,8 @@ pub fn write_report(
   clues: Clues,
   unit: Unit,
 ) -> Text {
+  proved require every restored in restorations { restored.has_exact_working(positions) }
+
   lost = Set.of(restorations.map(restored => restored.corner))
   checks = checks_in(restorations, positions, clues)
   var report = preamble(unit)

@@ -79,13 +79,13 @@ proof fn sums_alike(a: Rational, same_a: Rational, b: Rational, same_b: Rational
   claim a.plus(b).equals(same_a.plus(same_b))
 }
 
-proof fn less_alike(a: Rational, same_a: Rational, b: Rational, same_b: Rational) {
+pub proof fn less_alike(a: Rational, same_a: Rational, b: Rational, same_b: Rational) {
   require a.equals(same_a), b.equals(same_b)
   claim a.is_less_than(b) == same_a.is_less_than(same_b)
 }
 
 pub proof fn unflagged_is_near(point: Position, method: Method, known: Map<Text, Position>) {
-  require obeys(point, method, known), not is_flagged(method, known)
+  require obeys(point, method, known), not is_off_record(method, known)
   claim is_near_record(point, method, known)
 
   if method is :single(from, to) {
@@ -144,7 +144,7 @@ proof fn line_parts_are_near(
 }
 
 // Each part of a line has the same share of the measured figure as it has of the record.
-proof fn parts_are_shares(
+pub proof fn parts_are_shares(
   point: Rational,
   start: Rational,
   end: Rational,
@@ -234,7 +234,7 @@ proof fn scaled_sum(a: Rational, b: Rational, scale: Rational) {
   claim a.times(scale).plus(b.times(scale)).equals(a.plus(b).times(scale))
 }
 
-proof fn scaled_less(a: Rational, b: Rational, scale: Rational) {
+pub proof fn scaled_less(a: Rational, b: Rational, scale: Rational) {
   require scale.top > 0
   claim a.times(scale).is_less_than(b.times(scale)) == a.is_less_than(b)
 }

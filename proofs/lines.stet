@@ -64,3 +64,61 @@ proof fn one_line_one_place(a: Record, b: Record, line: Line, corner: Text, dire
   claim a.class_toward(corner, direction) == b.class_toward(corner, direction)
   claim a.legs_from(corner, direction) == b.legs_from(corner, direction)
 }
+
+pub proof fn Record.goes_on_from(self, corner: Text, direction: Direction, at: Int) {
+  spec legs = @legs_from(corner, direction)
+
+  require 0 <= at < legs.size
+
+  claim @legs_from(legs[at].corner, direction) == legs[at + 1..]
+}
+
+proof fn stays_joined(
+  earlier: Map<(Text, Axis), Place>,
+  later: Map<(Text, Axis), Place>,
+  line: Line,
+) {
+  require are_joined(earlier)
+  require every at in 0..=line.legs.size {
+    key = (line.corner_at(at), line.direction.axis)
+    not earlier.has(key) and later.get(key) is some(place) and place.is_at(line, at)
+  }
+
+  require every corner: Text {
+    every axis: Axis {
+      line.covers(corner, axis) or later.get((corner, axis)) == earlier.get((corner, axis))
+    }
+  }
+
+  claim are_joined(later)
+
+  prove every at in 0..=line.legs.size {
+    every direction: Direction {
+      if direction.axis == line.direction.axis { is_joined(later, line.corner_at(at), direction) }
+    }
+  } by {
+    if direction.axis == line.direction.axis { line_is_joined(later, line, at, direction) }
+  }
+}
+
+proof fn line_is_joined(
+  places: Map<(Text, Axis), Place>,
+  line: Line,
+  start: Int,
+  direction: Direction,
+) {
+  require 0 <= start <= line.legs.size, direction.axis == line.direction.axis
+  require every at in 0..=line.legs.size {
+    places.get((line.corner_at(at), line.direction.axis)) is some(place) and place.is_at(line, at)
+  }
+
+  claim is_joined(places, line.corner_at(start), direction)
+
+  legs = places[(line.corner_at(start), direction.axis)].legs_toward(direction)
+  prove every at, leg in legs {
+    next = if direction == line.direction { start + at + 1 } else { start - at - 1 }
+    0 <= next <= line.legs.size
+      and leg.corner == line.corner_at(next)
+      and places[(line.corner_at(next), direction.axis)].legs_toward(direction) == legs[at + 1..]
+  }
+}
