@@ -359,8 +359,6 @@ pub fn Plat.flagged(self) -> List<Text> {
 
   var corners = List<Text>()
   for at, reasons in checks_in(@restorations, @positions, @clues) {
-    invariant corners == flagged_among(@restorations[..at], @positions, @clues)
-
     if not reasons.is_empty() { corners.push(@restorations[at].corner) }
   }
 

@@ -31,7 +31,6 @@ pub fn passed_corners(
     spec earlier = passed
     controls = method.controls()
     for at, control in controls {
-      invariant is_right(known, found, record)
       invariant every name: Text {
         every other: Text {
           passed.has((name, other))

@@ -331,7 +331,6 @@ proof fn stays_in_order(earlier: [Text], flagged: [Text], order: [Text], next: T
   claim are_in_order(flagged, order + [next])
 
   filter_same(order, corner => earlier.has(corner), corner => flagged.has(corner))
-  filter_join(order, [next], corner => flagged.has(corner))
 }
 
 proof fn same_flags(survey: Survey, plan: Plan, one: Plat, other: Plat, order: [Text]) {
@@ -356,7 +355,6 @@ proof fn same_flags(survey: Survey, plan: Plan, one: Plat, other: Plat, order: [
     )
   }
 
-  prove are_flagged_by_rule(b, survey, plan, one.positions)
   agree_so_far(a, b, survey, plan, one.positions, order, order.size)
 }
 

@@ -49,7 +49,7 @@ proof fn share_runs_alike(
   claim is_over_a_tenth(b, a) == is_over_a_tenth(whole_b, whole_a)
 
   share_is_over_alike(a, whole_a, b, whole_b, share)
-  share_is_over_alike(b, whole_b, a, whole_a, share)
+  share_is_over_alike(b, whole_b, a, whole_a, share)  // This is for the other axis.
 }
 
 proof fn share_is_over_alike(

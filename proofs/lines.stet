@@ -17,6 +17,7 @@ pub proof fn same_lines_match(a: Record, b: Record, a_lines: [Line], b_lines: [L
         and a.legs_from(corner, direction) == b.legs_from(corner, direction)
     }
   } by {
+    // Each line that a has is in b too.
     if a.places.has((corner, direction.axis)) {
       is_in_both(a, b, a_lines, b_lines, corner, direction)
     }
