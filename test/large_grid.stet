@@ -78,6 +78,7 @@ fn main() {
     Console.print("  and {in_feet.size} bytes of it in feet in {Clock.monotonic() - reported}")
     if in_feet.count("\n") != report.count("\n") { panic("the two reports have different rows") }
 
+    if not plat.flagged().is_empty() { panic("a corner is flagged, though there's no slip") }
     for corner, position in plat.positions {
       [row, column] = corner.split('-').filter_map(part => part.to_int()) else panic("a bad name")
       if position != true_position(row, column) { panic("{corner} is out of place") }
