@@ -1,8 +1,5 @@
 # Notes
 
-## Open question
-**May the report in feet round the figures of its working?** The ticket on feet asks for two decimals throughout, but rule 7 asks for the figures that were really used, and most proportions don't come to whole hundredths of a foot. Rounded figures don't add up: 1/4 + 1/4 link would read `0.17 + 0.17 = 0.33`, under a heading that calls each figure exact. So rule 7 is kept, and just those figures are given exactly, as in `2666 2/3 ≈ 2666.67`. To have two decimals alone, rule 7 would have to be limited to the report in links, and the heading's "Each is exact" would have to go.
-
 ## Rules that must always hold
 1. A restored corner divides the measured distance between its controlling corners in exactly the record ratio.
 2. A double-proportion corner takes its latitude from the north and south controls and its departure from the east and west controls, never the reverse.

@@ -37,7 +37,7 @@ Every length is a `Fraction` of links, at 100 to a chain. A position is a northi
 | `survey.add_line(Line { direction, class, first, legs })` | Adds a record line, which runs `:north`, `:south`, `:east` or `:west` from its first corner, and is a township `:boundary` or an `:interior` line. A `Leg` is a record distance and the next corner. |
 | `survey.restore()` | Returns a `Plat`, with every corner's `positions` and each lost corner's working in `restorations`. |
 | `survey.order_of_work()`, `survey.restore_in_order(names)` | The two halves of `restore`, for working in an order of your own. |
-| `plat.flagged()` | Returns the names of the corners that may hide a blunder, each once, in the order of work. |
+| `plat.flagged()` | Returns the names of the corners that [may hide a blunder](#flags), each once, in the order of work. |
 | `plat.report()` | Lists each corner's controls, record and measured lengths, ratios and arithmetic. |
 | `plat.report_in_feet()`, `format_feet(links)` | Give the report, or write a length, [in feet](#working-in-feet). |
 | `chains(40, 12)`, `parse_length("40 ch 12 1/2 lk")`, `format_length(links)` | Make, read and write lengths. `parse_length` also reads decimals, as in `79.96 ch`, and feet, as in `16.5 ft`. If the chains are negative, the links count away from zero, so `chains(-40, 12)` and `chains(-40, -12)` are both -40 ch 12 lk. Otherwise they're added, so `chains(40, -12)` is 39 ch 88 lk. |
@@ -45,13 +45,24 @@ Every length is a `Fraction` of links, at 100 to a chain. A position is a northi
 
 A survey that can't be restored fails with a `Problem`, which names the corner and the reason: a cycle, a missing or repeated control, a record distance that isn't positive, a single proportion's controls that coincide, opposite controls that are the wrong way round, controls that seem to be mislabeled, a corner that the record lines don't settle, or a fraction whose numerator or denominator needs more than 128 bits.
 
-Names are exact, and are never trimmed. In the report and in a refusal's text, a name is put in double quotes if it's empty, or begins or ends with white space.
+Names are exact, and are never trimmed. In the report and in a refusal's text, a name is put in double quotes if it's empty, or begins or ends with white space. There, and in the text of a length's refusal, a line break or other control character is printed as U+FFFD, so a refusal is always one line. The refusal's fields keep the exact text.
 
 A double proportion's labels *fit* if the measured latitude, from south to north, plus the measured departure, from west to east, is more than any other way of labeling the same four controls would make it. If they don't fit, and the corner has no other fault, it's refused as mislabeled. The comparison is exact, and never overflows.
 
-A corner is *flagged* if a measured figure differs from its record length by more than a twentieth of that record length. A single proportion's figure is the true length between its controls, never the rounded one. A double proportion's latitude and departure are judged separately. The corner is still restored, and in the report its working ends with a line for each such figure, latitude first:
+## Flags
+A corner is *flagged* if the survey itself shows a slip that may have moved it. It's restored all the same, and in both reports its working ends with a line for each reason, in this order:
 
     Check: the measured length differs from the record by more than 5%.
+    Check: the line from A to B doesn't run north.
+    Check: the proportion to A reaches past the found corner Q.
+    Check: its control S is flagged.
+
+1. **A measured figure differs from its record length by more than a twentieth of that record length.** A single proportion's figure is the true length between its controls, never the rounded one. A double proportion's latitude and departure are judged separately, latitude first.
+2. **A line runs the wrong way.** From a south control to a north one, the change in easting, either way, is more than a tenth of the gain in northing, as it always is if northing is lost. West to east is judged likewise. This applies to each single proportion that's [chosen from a record line](#choosing-controls-from-the-record-lines), and to both pairs of controls of every double proportion, south to north first.
+3. **A method of your own reaches past a found corner.** The corner and a control are on one record line, with a found corner between them. The first such, going from the lost corner, is named.
+4. **A control is flagged.** So a flag goes on to every corner that depends on a flagged one.
+
+The last two have a line for each such control, in the order of the table of controls. Each comparison is exact, and never overflows.
 
 ## Choosing controls from the record lines
 Give the record once, and each lost corner's kind. Lines and corners may be added in any order, and a line may start from either end.
@@ -140,19 +151,21 @@ The report's figures have two decimals. But an examiner has to be able to redo e
     Restored northing    0.00 + (2666 2/3) = 2666 2/3 ≈ 2666.67
 
 ## Limits
+- **A survey of several townships with most of its corners lost can overflow,** though nothing in it is wrong, and one overflow refuses the whole survey. In trials on blocks of 3 by 3 townships, measured to 0.01 ft, 5 of 40 were refused with 90% of their inner corners lost, and none with 80% or fewer.
 - The work of choosing, like the report's rows, grows with the square of a run of lost corners on one line. A grid of 100 by 100 sections with a solid half of its 70,801 corners lost is restored in about 2 s.
 - Record distances are taken as cardinal. A double proportion takes each as running due north-south or east-west, so where a record line is off cardinal, give its cardinal equivalent.
 - Positions are on a plane, with no correction for curvature. A single proportion puts its corner on the straight line between its controls.
 - Near 128 bits, the order of a single proportion's two controls may decide whether it overflows. It never changes the position.
 
 These slips still pass unnoticed. What's proved is about the names, labels and distances that you give, so check those in the report.
-- A blunder that leaves the measured figure within 5% of the record length. That allows 4 chains in 80, or 1 link for 1 chain when the other record distance is 40 chains.
+- A blunder that leaves the measured figure within 5% of the record length. That allows 4 chains in 80, or 1 link for 1 chain when the other record distance is 40 chains. There's no limit in feet, so on a line of four miles it allows over 1,000 ft.
 - Record distances that are wrong but have the right sum, such as 20 and 60 chains given the wrong way round.
-- The wrong corner as a control, or a wrong position for one, if the figures and the labels still fit. A single proportion's direction isn't checked.
+- The wrong corner as a control, or a wrong position for one, if the figures, the directions and the labels still fit. A control may be 528 ft to one side for each mile between the pair, and both of a pair may be off to the same side by more.
+- A single proportion of your own that runs the wrong way, since its direction isn't judged.
 - Wrong labels on controls that lie so far off cardinal that those labels fit best. The right ones are then refused.
-- A method of your own that reaches past a found corner, since it isn't compared with the record lines. A found corner that's left off its line is missed too.
+- A found corner that's left off its record line, or is on no line. Any proportion may reach past it, and so may a method of your own whose corner and control aren't on one line.
 - The wrong kind for a corner, or the wrong class for a line, if the record still settles it.
-- Names that look alike for another reason than white space at an end, such as O for 0 or a zero-width character.
+- Names that look alike for another reason than white space at an end, such as O for 0, an invisible mark or a zero-width character.
 
 ## What's proved
 Whenever `restore` or `restore_in_order` returns a plat, whether its controls were given or chosen:
@@ -163,8 +176,9 @@ Whenever `restore` or `restore_in_order` returns a plat, whether its controls we
 - Each lost corner was restored once, after any of its controls that are lost.
 - Any other order that returns a plat gives the same positions, whatever order the corners were added in.
 - Each entry in `restorations` has the exact figures for its controls and record distances, and ends at its corner's position.
-- `plat.flagged()` has exactly the lost corners with a measured figure more than 5% from its record length, each once, in the order of work. It can't fail, and a flag plays no part in placing or refusing a corner.
+- `plat.flagged()` has exactly the lost corners that [the four rules](#flags) flag, each once, in the order of work. Any other order that returns a plat flags the same corners. It can't fail, and a flag plays no part in placing or refusing a corner.
 - If a corner isn't flagged, its distance from each control is within 5% of the record distance. For a double proportion, that's the difference in northing from its north and south controls, and in easting from the other two.
+- If a chosen single proportion isn't flagged, its corner is in its line's direction from each control, to within a tenth.
 
 An order is *valid* if it has each lost corner once, after its lost controls, and nothing else. A survey is *sound* if, for each lost corner:
 - if it has a kind, the record settles it, and the sum of the legs to each control fits in a fraction;
@@ -192,6 +206,8 @@ Of record lines and kinds:
 
 Arithmetic on fractions is proved to be exact, and to report an overflow only when no 128-bit fraction has the answer's value. `chains` is proved to count 100 links to a chain, with the signs that [its entry](#using-it) describes.
 
+The text of a `Problem`, or of a `NotALength`, is proved to be one line with no control character.
+
 Of feet:
 - `format_feet` writes the nearest hundredth of a foot, so it's within half a hundredth of the true length, however large that is. The whole text is proved: a half goes away from zero, there are two decimals, and 0.00 has no sign.
 - A number that's followed by `ft`, `foot` or `feet` is read as exactly 100/66 as many links, and overflows only if no fraction has that value. A survey sees only those links, so its answers are the same in either unit. Reading the number itself, which is done as it is for links, is only tested.
@@ -201,6 +217,8 @@ The proofs rely on the claims of Stet's `big` package and its standard library. 
 ## What's only tested
 - That `order_of_work` finds a valid order whenever there is one, and otherwise reports a true cycle. It uses Stet's `graph` package, and is compared with a plain recursion on every way for four corners to control each other, and on larger random surveys. `restore` checks the order on every call, so a bad one would cause a refusal and never a wrong position.
 - The text of the report, in links and in feet, with the rounding of its measured lengths. A test works random surveys from each of their reports, and checks each table of controls, each sum, each measured length and each `Check:` line.
+- Which `Check:` lines a flagged corner has, their order, and the names in them. Random grids with slips, in random orders of work, are compared with a model that reads the lines as they were given.
+- That a refusal replaces the same characters as the report, and keeps the others. Every Unicode character is tried.
 - The `Record to` rows, and that lost corners of both sorts count in the order that they were added. Random grids are compared with a model that steps along each line and gives every method by hand.
 - Reading numbers, reading and writing chains and links, that feet can't be mixed with those, that a very long one is read or refused quickly, the wording of each refusal, and the quoting of names.
 

@@ -1,5 +1,7 @@
 # Reviews
 
+The owner has since answered all ten questions below. Corners are now flagged for 3, 5, 6 and 7, and refusals replace the control characters of 10. The rest stay as built, and README.md gives them.
+
 ## 2027-01-07, at 6a2f4dc
 **No bug found.** The library was tried from a separate program that added it with `stet add`.
 
