@@ -71,6 +71,26 @@ test "a negative operand in feet keeps its parentheses" {
   expect report.contains("Restored easting               (-5281.00) + 5280.00 = -1.00\n")
 }
 
+test "a length is given in chains too from exactly one chain, in either report" {
+  plat = between(at(0, 0), at(100, -99), 50, 50).restore()
+  expect plat.report().contains("""
+       Record length        50 + 50 = 100 (1 ch)
+       Ratio                50 ÷ 100 = 1/2
+       Measured latitude    100 - 0 = 100 (1 ch)
+       Measured departure   (-99) - 0 = -99
+       Measured length      √(100² + (-99)²) = about 1 ch 40.72 lk
+
+    """)
+  expect plat.report_in_feet().contains("""
+       Record length        33.00 + 33.00 = 66.00 (1 ch)
+       Ratio                33.00 ÷ 66.00 = 1/2
+       Measured latitude    66.00 - 0.00 = 66.00 (1 ch)
+       Measured departure   (-65.34) - 0.00 = -65.34
+       Measured length      √(66.00² + (-65.34)²) = about 92.87
+
+    """)
+}
+
 test "a flagged corner has the same warning in both reports" {
   plat = between(at_feet("0", "0"), at_feet("5610", "0"), 4000, 4000).restore()
   report = plat.report_in_feet()

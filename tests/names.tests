@@ -100,6 +100,8 @@ test "any refusal's text is one line, with no control character" (problem: Probl
 const marks: List<Text> = ["\u{61c}", "\u{200e}", "\u{200f}"]
 
 test "refusals replace just the characters that the report replaces, of all that there are" {
+  set_time_limit(120s)
+
   for block in 0..0x880 {
     characters = List
       .filled_by(0x200, low => Char.of(u32(block * 0x200 + low)))

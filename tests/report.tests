@@ -156,3 +156,12 @@ test "a name is quoted in the label of its legs, and can't forge a line there" {
   survey.add_found(name, at(0, 0))
   expect survey.restore().report().contains("\n   Record to {shown}  ")
 }
+
+test "with nothing lost, each report is just its heading" {
+  plat = survey_of([line(:interior, :north, "A 40 U 40 V")], ["A 0 0"]).restore()
+  title = "Corners restored by proportionate measurement, in the order of work.\n"
+  ending = "to a chain. Each is exact unless it says \"about\".\n"
+  expect plat.flagged().is_empty()
+  expect plat.report() == "{title}Figures are in links, at 100 {ending}"
+  expect plat.report_in_feet() == "{title}Figures are in feet, at 66 {ending}"
+}

@@ -139,6 +139,29 @@ test "a flag is passed on to each corner that the blunder moves" {
   expect crossing("10560 0").flagged().is_empty()
 }
 
+test "a chosen double proportion that's off course flags the corners on both of its lines" {
+  survey = survey_in_feet(
+    [line(:interior, :north, "S 40 P 40 X 80 N"), line(:interior, :west, "E 39.5 R 40 X 80 W")],
+    ["S -5280 0", "N 5280 1100", "W 0 -5280", "E 0 5247"],
+    ["P quarter", "R quarter", "X section"],
+  )
+
+  plat = survey.restore()
+  checks = check_lines(plat)
+  expect survey.order_of_work() == ["X", "P", "R"] and plat.flagged() == ["X", "P", "R"]
+  expect plat.positions["X"] == at(0, 0) and checks["X"] == [cross_not_north]
+  expect plat.positions["P"] == at_feet("-2640", "0")
+    and plat.positions["R"] == at_feet("0", "2640")
+  expect checks["P"] == ["its control X is flagged."] and checks["R"] == checks["P"]
+  expect plat.report_in_feet().contains("""
+
+
+       Record to S                    2640.00 + 2640.00 = 5280.00 (80 ch)
+       Record to E                    2640.00 + 2607.00 = 5247.00 (79 ch 50 lk)
+       Record length, south to north
+    """)
+}
+
 test "flagged controls are in the order of the table of controls" {
   var survey = survey_in_feet([], ["N 5280 0", "S -5280 0", "E 0 5280", "W 0 -5280", "O 0 0"], [])
   for name in ["N", "S", "E", "W"] {
@@ -194,6 +217,20 @@ test "the first found corner toward each control is named, in the order of the t
   plat = survey.restore()
   expect plat.positions["S"] == at_feet("5280", "0") and plat.flagged() == ["S"]
   expect check_lines(plat)["S"] == [past("B", "R"), past("A", "Q")]
+}
+
+test "a line that's added later flags the next plat, and leaves the earlier one as it was" {
+  var survey = survey_in_feet([], ["A 0 0", "Q 2700 30", "B 10560 0"], [])
+  survey.add_lost("S", to_the_ends())
+  first = survey.restore()
+  report = first.report()
+  expect first.positions["S"] == at_feet("5280", "0") and first.flagged().is_empty()
+
+  survey.add_line(line(:boundary, :north, "A 40 Q 40 S 80 B"))
+  second = survey.restore()
+  expect second.positions == first.positions and second.flagged() == ["S"]
+  expect check_lines(second)["S"] == [past("A", "Q")]
+  expect first.flagged().is_empty() and first.report() == report
 }
 
 test "a control on another line, or on none, is never reached past" {
