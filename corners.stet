@@ -9,7 +9,7 @@ must only panic explicitly
 part proofs/corners
 
 import graph
-import ./checks { Clues, checks_in, flagged_among }
+import ./flags { Clues, checks_in, flagged_among }
 import ./fraction
 import ./kinds as ranks {
   choose_method, chosen_axis, chosen_is_not_refused, is_chosen, is_chosen_alike, is_refused_for,
@@ -20,7 +20,7 @@ import ./method as methods {
   extends, is_within_controls, obeys, only_one_position_obeys, restore_corner, stays_faulty,
   stays_sound,
 }
-import ./passing { passed_corners, reaches_past }
+import ./flags/reaches_past { corners_reached_past, reaches_past }
 import ./problem
 import ./proportion
 import ./report { write_report }
@@ -233,7 +233,7 @@ internal fn Survey.plan(self) -> Plan fails Problem {
     }
   }
 
-  clues = Clues { axes, passed: passed_corners(@lost, @found, @record) }
+  clues = Clues { axes, passed: corners_reached_past(@lost, @found, @record) }
   Plan { found: @found, lost, reaches, clues }
 }
 

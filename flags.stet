@@ -1,146 +1,134 @@
-// Finds the measured figures that differ from the record by more than a twentieth of it. This only
-// reads a finished restoration, so it can't move or refuse a corner.
+// Gathers the reasons to flag each corner, which are its Check lines in the report. There are four
+// rules, one for each case of Check. The first three each have a file of that name in flags/, and
+// the last is here. They only read finished restorations, so they can't move or refuse a corner.
 
-part proofs/flags
+import ./flags/off_course { Span, is_off_course, spans_off_course }
+import ./flags/off_record { Figure, figures_off_record, is_off_record }
+import ./lines { Axis }
+import ./method { Method, Position, Restoration, listed_controls }
 
-import ./fraction { Fraction, Rational }
-import ./method { Cross, Method, Position, Restoration, obeys }
-import ./proportion { Proportion, RecordDistance, divides, mean_divides }
+pub type Check =
+  | off_record(Figure)
+  | off_course(Span)
+  // A control, and the first found corner on the way to it.
+  | reaches_past(Text, Text)
+  | flagged_control(Text)
 
-// A single proportion is judged by its length, and a double one by the other two.
-pub type Figure = length | latitude | departure
-
-// Latitude comes before departure.
-pub fn flagged_figures(restored: Restoration) -> List<Figure> {
-  claim every known: Map<Text, Position> {
-    if restored.has_exact_working(known) {
-      result.is_empty() == not is_off_record(restored.method, known) and every figure: Figure {
-        result.has(figure) == is_flagged_for(figure, restored.method, known)
-      }
-    }
-  } by {
-    working_is_judged_alike(restored, known)
-  }
-
-  Restoration { latitude, departure, .. } = restored
-  var figures = List<Figure>()
-  match restored.method {
-    :single(_, _) => if is_length_off(latitude, departure) { figures.push(:length) }
-    :double(_) => {
-      if is_off(latitude) { figures.push(:latitude) }
-      if is_off(departure) { figures.push(:departure) }
-    }
-  }
-
-  figures
+// What the record lines say of the lost corners' methods.
+pub data Clues {
+  // The way that each chosen single proportion runs.
+  axes: Map<Text, Axis>,
+  // For a corner with a method of its own and one of its controls, the first found corner between.
+  passed: Map<(Text, Text), Text>,
 }
 
-fn is_off(working: Proportion) -> Bool {
-  claim result == differs(working.measured.value(), working.record.value())
+// Returns each restoration's checks, in the report's order. A corner that has any is flagged.
+// A corner's lost controls come before it, so one pass takes a flag as far as it goes.
+pub fn checks_in(
+  restorations: [Restoration],
+  positions: Map<Text, Position>,
+  clues: Clues,
+) -> List<List<Check>> {
+  proved require every restored in restorations { restored.has_exact_working(positions) }
+  claim result.size == restorations.size and every at, checks in result {
+    checks.is_empty() == not is_flagged_at(at, restorations, positions, clues)
+  }
 
-  // Twenty times the measured figure has to be from 19 to 21 times the record.
-  (measured, record) = (working.measured.big().times_int(20), working.record.big())
-  measured.is_less_than(record.times_int(19)) or record.times_int(21).is_less_than(measured)
+  var all = List<List<Check>>(), flagged = Set<Text>()
+  for at, restored in restorations {
+    invariant every name: Text {
+      flagged.has(name) == flagged_among(restorations[..at], positions, clues).has(name)
+    }
+
+    invariant all.size == at and every i, each in all {
+      each.is_empty() == not is_flagged_at(i, restorations, positions, clues)
+    }
+
+    checks = checks_of(restored, positions, clues, flagged)
+    if not checks.is_empty() { flagged.add(restored.corner) }
+    all.push(checks)
+  }
+
+  all
 }
 
-// The true length is usually irrational, so this makes the same comparison of squares.
-fn is_length_off(latitude: Proportion, departure: Proportion) -> Bool {
-  claim result == length_differs(
-    latitude.measured.value(),
-    departure.measured.value(),
-    latitude.record.value(),
-  )
+fn checks_of(
+  restored: Restoration,
+  positions: Map<Text, Position>,
+  clues: Clues,
+  flagged: Set<Text>,
+) -> List<Check> {
+  proved require restored.has_exact_working(positions)
+  claim result.is_empty()
+    == not (shows_a_slip(restored.corner, restored.method, positions, clues)
+      or any tie in restored.method.ties() { flagged.has(tie.corner) })
 
-  (north, east) = (latitude.measured.big(), departure.measured.big())
-  length = north.squared().plus(east.squared()).times_int(20 * 20)
-  record = latitude.record.big().squared()
-  length.is_less_than(record.times_int(19 * 19)) or record.times_int(21 * 21).is_less_than(length)
+  var checks = figures_off_record(restored).map(figure => Check.off_record(figure))
+  for span in spans_off_course(restored.method, clues.axes.get(restored.corner), positions) {
+    checks.push(:off_course(span))
+  }
+
+  controls = listed_controls(restored.method)
+  for (_, control) in controls {
+    if clues.passed.get((restored.corner, control.corner)) is some(found) {
+      checks.push(:reaches_past(control.corner, found))
+    }
+  }
+
+  for (_, control) in controls {
+    if flagged.has(control.corner) { checks.push(:flagged_control(control.corner)) }
+  }
+
+  checks
 }
 
 // The rest is for claims, and is never compiled.
 
-pub spec fn is_off_record(method: Method, known: Map<Text, Position>) -> Bool {
-  is_flagged_for(:length, method, known)
-    or is_flagged_for(:latitude, method, known)
-    or is_flagged_for(:departure, method, known)
-}
-
-// The rule itself, from the controls and the record and not from the working.
-pub spec fn is_flagged_for(figure: Figure, method: Method, known: Map<Text, Position>) -> Bool {
+// The corner is flagged whether or not its controls are.
+pub spec fn shows_a_slip(
+  corner: Text,
+  method: Method,
+  known: Map<Text, Position>,
+  clues: Clues,
+) -> Bool {
   opaque
 
-  match method {
-    :single(from, to) => figure is :length
-      and known.get(from.corner) is some(start)
-      and known.get(to.corner) is some(end)
-      and length_differs(
-        end.northing.value().minus(start.northing.value()),
-        end.easting.value().minus(start.easting.value()),
-        from.record.value().plus(to.record.value()),
-      )
-    :double(cross) => match figure {
-      :length => false
-      :latitude => known.get(cross.south.corner) is some(s)
-        and known.get(cross.north.corner) is some(n)
-        and differs(
-          n.northing.value().minus(s.northing.value()),
-          cross.south.record.value().plus(cross.north.record.value()),
-        )
-      :departure => known.get(cross.west.corner) is some(w)
-        and known.get(cross.east.corner) is some(e)
-        and differs(
-          e.easting.value().minus(w.easting.value()),
-          cross.west.record.value().plus(cross.east.record.value()),
-        )
-    }
-  }
+  is_off_record(method, known)
+    or is_off_course(method, clues.axes.get(corner), known)
+    or any tie in method.ties() { clues.passed.has((corner, tie.corner)) }
 }
 
-// What a missing flag has to mean to whoever sets the monument: it's within a twentieth of its
-// record distance from each control. A double proportion's distances run along their own axes.
-pub spec fn is_near_record(point: Position, method: Method, known: Map<Text, Position>) -> Bool {
-  opaque
-
-  match method {
-    :single(from, to) => known.get(from.corner) is some(start)
-      and known.get(to.corner) is some(end)
-      and is_near_line(start, point, from.record)
-      and is_near_line(point, end, to.record)
-    :double(Cross { north, south, east, west }) => known.get(north.corner) is some(n)
-      and known.get(south.corner) is some(s)
-      and known.get(east.corner) is some(e)
-      and known.get(west.corner) is some(w)
-      and is_near(s.northing, point.northing, south.record)
-      and is_near(point.northing, n.northing, north.record)
-      and is_near(w.easting, point.easting, west.record)
-      and is_near(point.easting, e.easting, east.record)
-  }
+pub spec fn flagged_among(
+  restorations: [Restoration],
+  known: Map<Text, Position>,
+  clues: Clues,
+) -> [Text] {
+  last = restorations.last() else return []
+  earlier = flagged_among(restorations[..restorations.size - 1], known, clues)
+  if is_flagged_after(earlier, last, known, clues) { earlier + [last.corner] } else { earlier }
 }
 
-spec fn is_near(start: Fraction, end: Fraction, record: Fraction) -> Bool {
-  not differs(end.value().minus(start.value()), record.value())
+pub spec fn is_flagged_after(
+  flagged: [Text],
+  restored: Restoration,
+  known: Map<Text, Position>,
+  clues: Clues,
+) -> Bool {
+  shows_a_slip(restored.corner, restored.method, known, clues)
+    or any tie in restored.method.ties() { flagged.has(tie.corner) }
 }
 
-spec fn is_near_line(start: Position, end: Position, record: Fraction) -> Bool {
-  latitude = end.northing.value().minus(start.northing.value())
-  not length_differs(latitude, end.easting.value().minus(start.easting.value()), record.value())
-}
-
-spec fn twentieths(count: Int, record: Rational) -> Rational {
-  record.times(Rational { top: count, bottom: 20 })
-}
-
-spec fn differs(measured: Rational, record: Rational) -> Bool {
-  opaque
-
-  measured.is_less_than(twentieths(19, record)) or twentieths(21, record).is_less_than(measured)
-}
-
-// The same, of the line with this latitude and departure. Squaring keeps lengths in order.
-spec fn length_differs(latitude: Rational, departure: Rational, record: Rational) -> Bool {
-  opaque
-
-  square = latitude.squared().plus(departure.squared())
-  square.is_less_than(twentieths(19, record).squared())
-    or twentieths(21, record).squared().is_less_than(square)
+pub spec fn is_flagged_at(
+  at: Int,
+  restorations: [Restoration],
+  known: Map<Text, Position>,
+  clues: Clues,
+) -> Bool {
+  0 <= at < restorations.size
+    and is_flagged_after(
+      flagged_among(restorations[..at], known, clues),
+      restorations[at],
+      known,
+      clues,
+    )
 }

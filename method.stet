@@ -197,7 +197,7 @@ pub spec fn Method.is_sound_but_for_labels(self, known: Map<Text, Position>) -> 
     })
     and (match self {
       :single(from, to) => known.get(from.corner) != known.get(to.corner)
-      :double(cross) => cross.runs_north(known) and cross.runs_east(known)
+      :double(cross) => cross.north_is_north(known) and cross.east_is_east(known)
     })
     and not @overflows(known)
 }
@@ -217,8 +217,8 @@ pub spec fn Method.has_fault(self, reason: Reason, known: Map<Text, Position>) -
     }
     :controls_coincide =>
       are_known and self is :single(from, to) and known.get(from.corner) == known.get(to.corner)
-    :north_is_not_north => are_known and self is :double(cross) and not cross.runs_north(known)
-    :east_is_not_east => are_known and self is :double(cross) and not cross.runs_east(known)
+    :north_is_not_north => are_known and self is :double(cross) and not cross.north_is_north(known)
+    :east_is_not_east => are_known and self is :double(cross) and not cross.east_is_east(known)
     :mislabeled => @is_sound_but_for_labels(known)
       and self is :double(cross)
       and not cross.has_fitting_labels(known)
@@ -227,17 +227,25 @@ pub spec fn Method.has_fault(self, reason: Reason, known: Map<Text, Position>) -
   }
 }
 
-pub spec fn Cross.runs_north(self, known: Map<Text, Position>) -> Bool {
+// These two only ask that opposite controls are the right way round, however far off course.
+
+pub spec fn Cross.north_is_north(self, known: Map<Text, Position>) -> Bool {
   known.get(@south.corner) is some(s)
     and known.get(@north.corner) is some(n)
     and s.northing.value().is_less_than(n.northing.value())
 }
 
-pub spec fn Cross.runs_east(self, known: Map<Text, Position>) -> Bool {
+pub spec fn Cross.east_is_east(self, known: Map<Text, Position>) -> Bool {
   known.get(@west.corner) is some(w)
     and known.get(@east.corner) is some(e)
     and w.easting.value().is_less_than(e.easting.value())
 }
+
+// Their older names, which stay only because an importer's claims may use them.
+
+pub spec fn Cross.runs_north(self, known: Map<Text, Position>) -> Bool { @north_is_north(known) }
+
+pub spec fn Cross.runs_east(self, known: Map<Text, Position>) -> Bool { @east_is_east(known) }
 
 pub spec fn Cross.has_fitting_labels(self, known: Map<Text, Position>) -> Bool {
   known.get(@north.corner) is some(n)

@@ -1,17 +1,16 @@
 // Laws that compare several calls, or rule out a harm. This file is only here for its proofs.
 
-import ./checks {
-  flagged_among, is_flagged_after, is_off_course, parts_run_alike, runs_off, shows_a_slip,
-}
 import ./corners {
   Control, Cross, Direction, Line, Method, Plan, Plat, Position, Survey, both_have_plans, follows,
   plan_has_the_method, same_plans,
 }
-import ./flags { is_off_record, is_near_record, unflagged_is_near }
+import ./flags { flagged_among, is_flagged_after, shows_a_slip }
+import ./flags/off_course { is_off_course, parts_keep_the_course, is_span_off_course }
+import ./flags/reaches_past { reaches_past }
+import ./flags/off_record { is_off_record, is_near_record, is_near_unless_off_record }
 import ./kinds { chosen_axis, controls_outrank, is_control, length_of, rank_number }
 import ./lines { Axis, Leg, are_among, same_lines_match }
 import ./method { only_one_labeling_is_sound, share_controls, share_labels }
-import ./passing { reaches_past }
 
 // Restoring the same corners in any valid order gives the same positions, whether the caller or the
 // package chooses the order.
@@ -174,14 +173,14 @@ pub proof fn no_blunder_goes_unflagged(plan: Plan, positions: Map<Text, Position
     is_off_record(method, positions) or is_near_record(positions[corner], method, positions)
   } by {
     if not is_off_record(method, positions) {
-      unflagged_is_near(positions[corner], method, positions)
+      is_near_unless_off_record(positions[corner], method, positions)
     }
   }
 }
 
 // No monument is set in the wrong direction from either control of a chosen single proportion,
 // unless the rule flags it.
-pub proof fn no_stray_goes_unflagged(
+pub proof fn no_wrong_course_goes_unflagged(
   plan: Plan,
   positions: Map<Text, Position>,
   corner: Text,
@@ -190,12 +189,12 @@ pub proof fn no_stray_goes_unflagged(
   require plan.is_solved_by(positions)
   claim if plan.lost.get(corner) is some(:single(from, to)) {
     is_off_course(:single(from, to), axis, positions)
-      or not (runs_off(from.corner, corner, axis, positions)
-        or runs_off(corner, to.corner, axis, positions))
+      or not (is_span_off_course(from.corner, corner, axis, positions)
+        or is_span_off_course(corner, to.corner, axis, positions))
   }
 
   if plan.lost.get(corner) is some(:single(from, to)) {
-    parts_run_alike(corner, from, to, axis, positions)
+    parts_keep_the_course(corner, from, to, axis, positions)
   }
 }
 

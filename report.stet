@@ -1,7 +1,8 @@
 // Sets out the working of each restored corner, so that an examiner can check it by hand.
 
 import unicode
-import ./checks { Check, Clues, Span, checks_in }
+import ./flags { Check, Clues, checks_in }
+import ./flags/off_course { Span }
 import ./fraction { Fraction }
 import ./length {
   Unit, format_diagonal, format_exactly, format_figure, format_length, format_number,

@@ -1,8 +1,8 @@
 // Why judging the direction of a whole line judges both of its parts.
 
-part of checks
+part of off_course
 
-pub proof fn parts_run_alike(
+pub proof fn parts_keep_the_course(
   corner: Text,
   from: Control,
   to: Control,
@@ -11,9 +11,9 @@ pub proof fn parts_run_alike(
 ) {
   require known.get(corner) is some(point) and obeys(point, :single(from, to), known)
 
-  spec whole = runs_off(from.corner, to.corner, axis, known)
-  claim runs_off(from.corner, corner, axis, known) == whole
-  claim runs_off(corner, to.corner, axis, known) == whole
+  spec whole = is_span_off_course(from.corner, to.corner, axis, known)
+  claim is_span_off_course(from.corner, corner, axis, known) == whole
+  claim is_span_off_course(corner, to.corner, axis, known) == whole
 
   (point, start, end) = (known[corner], known[from.corner], known[to.corner])
   (n, n0, n1) = (point.northing.value(), start.northing.value(), end.northing.value())
@@ -21,14 +21,14 @@ pub proof fn parts_run_alike(
   (first, second) = (from.record.value(), to.record.value())
   parts_are_shares(n, n0, n1, first, second)
   parts_are_shares(e, e0, e1, first, second)
-  share_runs_alike(
+  share_keeps_the_course(
     n.minus(n0),
     n1.minus(n0),
     e.minus(e0),
     e1.minus(e0),
     first.over(first.plus(second)),
   )
-  share_runs_alike(
+  share_keeps_the_course(
     n1.minus(n),
     n1.minus(n0),
     e1.minus(e),
@@ -37,7 +37,7 @@ pub proof fn parts_run_alike(
   )
 }
 
-proof fn share_runs_alike(
+proof fn share_keeps_the_course(
   a: Rational,
   whole_a: Rational,
   b: Rational,

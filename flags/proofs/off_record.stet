@@ -1,23 +1,23 @@
 // Why the working's figures, which are in lowest terms, are judged as the rule's own are, and why
 // judging a whole line judges both of its parts.
 
-part of flags
+part of off_record
 
 proof fn working_is_judged_alike(restored: Restoration, known: Map<Text, Position>) {
   require restored.has_exact_working(known)
 
   spec (latitude, departure) = (restored.latitude, restored.departure)
-  claim is_flagged_for(:length, restored.method, known)
+  claim is_figure_off_record(:length, restored.method, known)
     == (restored.method is :single(_, _)
       and length_differs(
         latitude.measured.value(),
         departure.measured.value(),
         latitude.record.value(),
       ))
-  claim is_flagged_for(:latitude, restored.method, known)
+  claim is_figure_off_record(:latitude, restored.method, known)
     == (restored.method is :double(_)
       and differs(latitude.measured.value(), latitude.record.value()))
-  claim is_flagged_for(:departure, restored.method, known)
+  claim is_figure_off_record(:departure, restored.method, known)
     == (restored.method is :double(_)
       and differs(departure.measured.value(), departure.record.value()))
 
@@ -84,7 +84,11 @@ pub proof fn less_alike(a: Rational, same_a: Rational, b: Rational, same_b: Rati
   claim a.is_less_than(b) == same_a.is_less_than(same_b)
 }
 
-pub proof fn unflagged_is_near(point: Position, method: Method, known: Map<Text, Position>) {
+pub proof fn is_near_unless_off_record(
+  point: Position,
+  method: Method,
+  known: Map<Text, Position>,
+) {
   require obeys(point, method, known), not is_off_record(method, known)
   claim is_near_record(point, method, known)
 

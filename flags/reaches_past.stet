@@ -1,13 +1,14 @@
-// Finds the found corners that the caller's own methods reach past, along the record lines.
+// The third rule on flags. A method of the caller's own reaches past a found corner if that's
+// between the lost corner and a control, on one record line.
 
-import ./lines { Direction, Leg, Record }
-import ./method { Method, Position }
+import ../lines { Direction, Leg, Record }
+import ../method { Method, Position }
 
 // The first found corner each way from some corners, or none where the line ends first.
 type FirstFound = Map<(Text, Direction), Text?>
 
 // Returns the first found corner on the way from each corner to each control, where there is one.
-pub fn passed_corners(
+pub fn corners_reached_past(
   lost: Map<Text, Method>,
   found: Map<Text, Position>,
   record: Record,
@@ -20,7 +21,7 @@ pub fn passed_corners(
 
   var passed = Map<(Text, Text), Text>(), known = FirstFound()
   for corner, method in lost {
-    invariant is_right(known, found, record)
+    invariant remembers_first_found(known, found, record)
     invariant every name: Text {
       every control: Text {
         passed.has((name, control))
@@ -57,8 +58,8 @@ fn first_passed(
   record: Record,
   edit known: FirstFound,
 ) -> Text? {
-  proved require is_right(known, found, record)
-  claim is_right(known, found, record)
+  proved require remembers_first_found(known, found, record)
+  claim remembers_first_found(known, found, record)
   claim (result is not none) == has_found_between(corner, control, found, record)
 
   for direction in Direction.all {
@@ -78,8 +79,8 @@ fn first_found(
   record: Record,
   edit known: FirstFound,
 ) -> Text? {
-  proved require is_right(known, found, record)
-  claim is_right(known, found, record)
+  proved require remembers_first_found(known, found, record)
+  claim remembers_first_found(known, found, record)
   claim result == first_among(record.legs_from(corner, direction), found)
 
   outward = try record.outward(corner, direction)
@@ -92,7 +93,7 @@ fn first_found(
   }
 
   for at, leg in legs[..stop else legs.size] {
-    invariant is_right(known, found, record)
+    invariant remembers_first_found(known, found, record)
 
     proof record.goes_on_from(corner, direction, at)
     proof same_first(legs, at + 1, found)
@@ -140,7 +141,12 @@ spec fn first_among(legs: [Leg], found: Map<Text, Position>) -> Text? {
   legs[at].corner
 }
 
-spec fn is_right(known: FirstFound, found: Map<Text, Position>, record: Record) -> Bool {
+// Each corner that `known` remembers really is the first found one that way.
+spec fn remembers_first_found(
+  known: FirstFound,
+  found: Map<Text, Position>,
+  record: Record,
+) -> Bool {
   every key, first in known { first == first_among(record.legs_from(key.0, key.1), found) }
 }
 
