@@ -4,6 +4,9 @@
 part proofs/proportion
 
 import ./fraction { Fraction, Overflow, Rational, equal_values_are_equal }
+import ./proofs/rationals {
+  over_equals, plus_equals, same_sign, scaled_alike, times_equals, transitive,
+}
 
 // A distance from the original record, in links.
 pub type RecordDistance = Fraction where it.is_positive()

@@ -6,7 +6,8 @@ part proofs/off_course
 import ../fraction { Rational }
 import ../lines { Axis }
 import ../method { Control, Method, Position, obeys }
-import ./off_record { less_alike, parts_are_shares, scaled_less }
+import ../proofs/rationals { less_alike, scaled_less }
+import ../proportion { parts_are_shares }
 
 // Two controls that should lie along an axis, from the south or west one to the other.
 pub data Span { from: Text, to: Text, axis: Axis }

@@ -5,7 +5,8 @@ part proofs/off_record
 
 import ../fraction { Fraction, Rational }
 import ../method { Cross, Method, Position, Restoration, obeys }
-import ../proportion { Proportion, RecordDistance, divides, mean_divides }
+import ../proofs/rationals { less_alike, scaled_less, scaled_sum, squares_alike, sums_alike }
+import ../proportion { Proportion, RecordDistance, divides, parts_are_shares }
 
 // A single proportion is judged by its length, and a double one by the other two.
 pub type Figure = length | latitude | departure

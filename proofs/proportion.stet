@@ -2,36 +2,6 @@
 
 part of proportion
 
-proof fn same_sign(a: Rational, b: Rational) {
-  require a.equals(b)
-  claim (a.top > 0) == (b.top > 0)
-}
-
-proof fn transitive(a: Rational, b: Rational, c: Rational) {
-  require a.equals(b), b.equals(c)
-  claim a.equals(c)
-}
-
-// An operation gives the same value, in whatever terms its operands are written.
-
-proof fn plus_equals(a: Rational, b: Rational, same_b: Rational) {
-  require b.equals(same_b)
-  claim a.plus(b).equals(a.plus(same_b))
-  claim if a.plus(b).overflows() { a.plus(same_b).overflows() }
-}
-
-proof fn times_equals(a: Rational, same_a: Rational, b: Rational, same_b: Rational) {
-  require a.equals(same_a), b.equals(same_b)
-  claim a.times(b).equals(same_a.times(same_b))
-  claim if a.times(b).overflows() { same_a.times(same_b).overflows() }
-}
-
-proof fn over_equals(a: Rational, b: Rational, same_b: Rational) {
-  require b.equals(same_b), b.top > 0, same_b.top > 0
-  claim a.over(b).equals(a.over(same_b))
-  claim if a.over(b).overflows() { a.over(same_b).overflows() }
-}
-
 // (start * second + end * first) / (first + second), with nothing in it that cancels.
 pub spec fn weighted_mean(
   start: Rational,
@@ -61,7 +31,7 @@ proof fn only_the_mean_divides(
   mean_divides(point.value(), start.value(), end.value(), first.value(), second.value())
 }
 
-pub proof fn mean_divides(
+proof fn mean_divides(
   point: Rational,
   start: Rational,
   end: Rational,
@@ -74,6 +44,24 @@ pub proof fn mean_divides(
   claim point.minus(start).times(second).equals(end.minus(point).times(first)) == point.equals(mean)
 
   scaling_keeps_order(point.top * mean.bottom, mean.top * point.bottom, point.bottom)
+}
+
+// Each part of a line has the same share of the measured figure as it has of the record.
+pub proof fn parts_are_shares(
+  point: Rational,
+  start: Rational,
+  end: Rational,
+  first: Rational,
+  second: Rational,
+) {
+  require first.top > 0, second.top > 0
+  require point.minus(start).times(second).equals(end.minus(point).times(first))
+
+  spec (measured, record) = (end.minus(start), first.plus(second))
+  claim point.minus(start).equals(measured.times(first.over(record)))
+  claim end.minus(point).equals(measured.times(second.over(record)))
+
+  mean_divides(point, start, end, first, second)
 }
 
 proof fn figures_give_the_mean(start: Rational, end: Rational, first: Rational, second: Rational) {
@@ -120,12 +108,6 @@ proof fn dividing_is_between(
   near = point.value().minus(start.value())
   far = end.value().minus(point.value())
   scaled_alike(near, far, first.value(), second.value())
-}
-
-// Two numbers in a positive ratio have the same sign.
-proof fn scaled_alike(a: Rational, b: Rational, first: Rational, second: Rational) {
-  require first.top > 0, second.top > 0, a.times(second).equals(b.times(first))
-  claim (a.top > 0) == (b.top > 0) and (a.top < 0) == (b.top < 0)
 }
 
 pub proof fn only_one_point_divides(

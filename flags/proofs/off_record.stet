@@ -69,21 +69,6 @@ proof fn length_differs_alike(
   sums_alike(a.squared(), same_a.squared(), b.squared(), same_b.squared())
 }
 
-proof fn squares_alike(a: Rational, same_a: Rational) {
-  require a.equals(same_a)
-  claim a.squared().equals(same_a.squared())
-}
-
-proof fn sums_alike(a: Rational, same_a: Rational, b: Rational, same_b: Rational) {
-  require a.equals(same_a), b.equals(same_b)
-  claim a.plus(b).equals(same_a.plus(same_b))
-}
-
-pub proof fn less_alike(a: Rational, same_a: Rational, b: Rational, same_b: Rational) {
-  require a.equals(same_a), b.equals(same_b)
-  claim a.is_less_than(b) == same_a.is_less_than(same_b)
-}
-
 pub proof fn is_near_unless_off_record(
   point: Position,
   method: Method,
@@ -145,24 +130,6 @@ proof fn line_parts_are_near(
   parts_are_shares(e, e0, e1, first.value(), second.value())
   share_length_differs(n.minus(n0), n1.minus(n0), e.minus(e0), e1.minus(e0), first.value(), record)
   share_length_differs(n1.minus(n), n1.minus(n0), e1.minus(e), e1.minus(e0), second.value(), record)
-}
-
-// Each part of a line has the same share of the measured figure as it has of the record.
-pub proof fn parts_are_shares(
-  point: Rational,
-  start: Rational,
-  end: Rational,
-  first: Rational,
-  second: Rational,
-) {
-  require first.top > 0, second.top > 0
-  require point.minus(start).times(second).equals(end.minus(point).times(first))
-
-  spec (measured, record) = (end.minus(start), first.plus(second))
-  claim point.minus(start).equals(measured.times(first.over(record)))
-  claim end.minus(point).equals(measured.times(second.over(record)))
-
-  mean_divides(point, start, end, first, second)
 }
 
 proof fn share_differs(part: Rational, whole: Rational, part_record: Rational, record: Rational) {
@@ -232,13 +199,4 @@ proof fn scaled_length_differs(a: Rational, b: Rational, record: Rational, scale
   )
   scaled_less(square, shortest, area)
   scaled_less(longest, square, area)  // Scaling keeps the upper limit as it does the lower.
-}
-
-proof fn scaled_sum(a: Rational, b: Rational, scale: Rational) {
-  claim a.times(scale).plus(b.times(scale)).equals(a.plus(b).times(scale))
-}
-
-pub proof fn scaled_less(a: Rational, b: Rational, scale: Rational) {
-  require scale.top > 0
-  claim a.times(scale).is_less_than(b.times(scale)) == a.is_less_than(b)
 }
