@@ -9,18 +9,19 @@ must only panic explicitly
 part proofs/corners
 
 import graph
-import ./flags { Clues, checks_in, flagged_among }
+import ./clues { Clues }
+import ./flags { checks_in, flagged_among }
+import ./flags/reaches_past { corners_reached_past, reaches_past }
 import ./fraction
 import ./kinds as ranks {
-  choose_method, chosen_axis, chosen_is_not_refused, is_chosen, is_chosen_alike, is_refused_for,
-  only_one_is_chosen,
+  Choice, choose_method, chosen_axis, chosen_is_not_refused, is_chosen, is_chosen_alike,
+  is_refused_for, only_one_is_chosen,
 }
-import ./lines { Record, Stretch, keeps_its_lines }
+import ./lines { Record, keeps_its_lines }
 import ./method as methods {
   extends, is_within_controls, obeys, only_one_position_obeys, restore_corner, stays_faulty,
   stays_sound,
 }
-import ./flags/reaches_past { corners_reached_past, reaches_past }
 import ./problem
 import ./proportion
 import ./report { write_report }
@@ -66,10 +67,8 @@ Survey is Equal
 pub type Plan {
   pub readonly found: Map<Text, Position>,
   pub readonly lost: Map<Text, Method>,
-  // The legs from each corner that has a kind to its controls. Only the report reads them.
-  reaches: Map<Text, List<Stretch>>,
-  // Only the flags read these.
-  internal clues: Clues,
+  // These are shared with the plat, and not copied.
+  internal clues: Frozen<Clues>,
 }
   claim every corner, _ in @lost { not @found.has(corner) }
 
@@ -79,8 +78,7 @@ pub type Plat {
   pub readonly positions: Map<Text, Position>,
   // The lost corners, in the order that they were restored.
   pub readonly restorations: List<Restoration>,
-  reaches: Map<Text, List<Stretch>>,
-  internal clues: Clues,
+  internal clues: Frozen<Clues>,
 }
   // The working is exact, and ends at the position that's given for its corner.
   claim every restored in @restorations { restored.explains(@positions) }
@@ -208,33 +206,30 @@ internal fn Survey.plan(self) -> Plan fails Problem {
   claim if succeeds { @is_planned_as(result) and @has_clues(result.clues) }
   claim if fails problem { @cannot_plan(problem) }
 
-  var lost = Map<Text, Method>(), reaches = Map<Text, List<Stretch>>()
-  var axes = Map<Text, Axis>()
+  var lost = Map<Text, Method>(), choices = Map<Text, Choice>()
   for corner in @all_lost {
     invariant every name: Text {
       lost.has(name) == (@all_lost.has(name) and not _rest.has(name))
     }
 
     invariant every name, method in lost { @has_method(name, method) }
-    invariant every name: Text {
-      axes.get(name) == if lost.has(name) { chosen_axis(name, @kinds, @record) } else { none }
-    }
+    invariant every name: Text { choices.has(name) == (lost.has(name) and @kinds.has(name)) }
+    invariant every name, choice in choices { choice.axis() == chosen_axis(name, @kinds, @record) }
 
     if @kinds.get(corner) is some(kind) {
       choice = choose_method(corner, kind, @kinds, @record) catch reason {
         fail Problem { corner, reason }
       }
 
-      lost[corner] = choice.method
-      reaches[corner] = choice.reaches
-      if choice.axis is some(axis) { axes[corner] = axis }
+      lost[corner] = choice.method()
+      choices[corner] = choice
     } else {
       lost[corner] = @lost.get(corner) else panic("a lost corner has a kind or a method")
     }
   }
 
-  clues = Clues { axes, passed: corners_reached_past(@lost, @found, @record) }
-  Plan { found: @found, lost, reaches, clues }
+  clues = Clues { choices, reached_past: corners_reached_past(@lost, @found, @record) }
+  Plan { found: @found, lost, clues: Frozen.of(clues) }
 }
 
 fn Plan.order_of_work(self) -> List<Text> fails Problem {
@@ -319,7 +314,7 @@ fn Plan.restore_in_order(self, order: [Text]) -> Plat fails Problem {
     if not positions.has(corner) { fail Problem { corner, reason: :left_out } }
   }
 
-  Plat { positions, restorations, reaches: @reaches, clues: @clues }
+  Plat { positions, restorations, clues: @clues }
 }
 
 // Returns a lost corner's method, if its turn has come.
@@ -367,15 +362,11 @@ pub fn Plat.flagged(self) -> List<Text> {
 
 // Lists each restored corner's controls, the record and measured lengths, the ratios and each step
 // of the arithmetic, and a line for each reason that it's flagged.
-pub fn Plat.report(self) -> Text {
-  write_report(@restorations, @positions, @reaches, @clues, :links)
-}
+pub fn Plat.report(self) -> Text { write_report(@restorations, @positions, @clues, :links) }
 
 // The same report, with its coordinates and lengths in feet. They have two decimals, and one that
 // those would round is given exactly too.
-pub fn Plat.report_in_feet(self) -> Text {
-  write_report(@restorations, @positions, @reaches, @clues, :feet)
-}
+pub fn Plat.report_in_feet(self) -> Text { write_report(@restorations, @positions, @clues, :feet) }
 
 // The rest is for claims, and is never compiled.
 
@@ -410,8 +401,9 @@ pub spec fn Survey.has_method(self, corner: Text, method: Method) -> Bool {
 
 internal spec fn Survey.has_clues(self, clues: Clues) -> Bool {
   every corner: Text {
-    clues.axes.get(corner) == chosen_axis(corner, @kinds, @record) and every control: Text {
-      clues.passed.has((corner, control)) == reaches_past(corner, control, @lost, @found, @record)
+    clues.axis_of(corner) == chosen_axis(corner, @kinds, @record) and every control: Text {
+      clues.reached_past.has((corner, control))
+        == reaches_past(corner, control, @lost, @found, @record)
     }
   }
 }

@@ -2,10 +2,10 @@
 // rules, one for each case of Check. The first three each have a file of that name in flags/, and
 // the last is here. They only read finished restorations, so they can't move or refuse a corner.
 
+import ./clues { Clues }
 import ./flags/off_course { Span, is_off_course, spans_off_course }
 import ./flags/off_record { Figure, figures_off_record, is_off_record }
-import ./lines { Axis }
-import ./method { Method, Position, Restoration, listed_controls }
+import ./method { Method, Position, Restoration, controls_in_table_order }
 
 pub type Check =
   | off_record(Figure)
@@ -13,14 +13,6 @@ pub type Check =
   // A control, and the first found corner on the way to it.
   | reaches_past(Text, Text)
   | flagged_control(Text)
-
-// What the record lines say of the lost corners' methods.
-pub data Clues {
-  // The way that each chosen single proportion runs.
-  axes: Map<Text, Axis>,
-  // For a corner with a method of its own and one of its controls, the first found corner between.
-  passed: Map<(Text, Text), Text>,
-}
 
 // Returns each restoration's checks, in the report's order. A corner that has any is flagged.
 // A corner's lost controls come before it, so one pass takes a flag as far as it goes.
@@ -64,13 +56,13 @@ fn checks_of(
       or any tie in restored.method.ties() { flagged.has(tie.corner) })
 
   var checks = figures_off_record(restored).map(figure => Check.off_record(figure))
-  for span in spans_off_course(restored.method, clues.axes.get(restored.corner), positions) {
+  for span in spans_off_course(restored.method, clues.axis_of(restored.corner), positions) {
     checks.push(:off_course(span))
   }
 
-  controls = listed_controls(restored.method)
+  controls = controls_in_table_order(restored.method)
   for (_, control) in controls {
-    if clues.passed.get((restored.corner, control.corner)) is some(found) {
+    if clues.reached_past.get((restored.corner, control.corner)) is some(found) {
       checks.push(:reaches_past(control.corner, found))
     }
   }
@@ -94,8 +86,8 @@ pub spec fn shows_a_slip(
   opaque
 
   is_off_record(method, known)
-    or is_off_course(method, clues.axes.get(corner), known)
-    or any tie in method.ties() { clues.passed.has((corner, tie.corner)) }
+    or is_off_course(method, clues.axis_of(corner), known)
+    or any tie in method.ties() { clues.reached_past.has((corner, tie.corner)) }
 }
 
 pub spec fn flagged_among(

@@ -4,7 +4,7 @@ part proofs/kinds
 
 import ./fraction { Fraction, Overflow, Rational, equal_values_are_equal, total }
 import ./lines { Axis, Direction, Leg, Record, Stretch }
-import ./method { Control, Cross, Method }
+import ./method { Control, Cross, Method, controls_in_table_order }
 import ./problem { Reason }
 
 pub type Kind = township | section | quarter | sixteenth
@@ -14,16 +14,50 @@ type Rank = township | boundary_section | other_section | quarter | sixteenth
 
 type Course = along(Axis) | both_lines
 
-// A method, the legs from the lost corner to each of its controls, and the way that a single
-// proportion runs.
-pub data Choice { method: Method, reaches: List<Stretch>, axis: Axis? }
+// A chosen control, and the legs that lead to it from the lost corner.
+pub data Route { control: Control, stretch: Stretch }
+
+pub data CrossRoutes { north: Route, south: Route, east: Route, west: Route }
+
+// All that choosing learns of a corner. A single proportion runs from its south or west control.
+pub type Choice = single(Axis, Route, Route) | double(CrossRoutes)
+
+pub fn Choice.method(self) -> Method {
+  match self {
+    :single(_, from, to) => :single(from.control, to.control)
+    :double(CrossRoutes { north, south, east, west }) => :double(Cross {
+      north: north.control,
+      south: south.control,
+      east: east.control,
+      west: west.control,
+    })
+  }
+}
+
+// The way that a single proportion runs.
+pub fn Choice.axis(self) -> Axis? {
+  match self {
+    :single(axis, _, _) => axis
+    :double(_) => none
+  }
+}
+
+pub fn Choice.routes_in_table_order(self) -> List<Route> {
+  spec table = controls_in_table_order(@method())
+  claim result.size == table.size and every at, route in result { route.control == table[at].1 }
+
+  match self {
+    :single(_, from, to) => [from, to]
+    :double(cross) => [cross.south, cross.north, cross.west, cross.east]
+  }
+}
 
 // `kinds` has every lost corner that has no method of its own, including this one.
 pub fn choose_method(corner: Str, kind: Kind, kinds: Map<Text, Kind>, record: Record) -> Choice
     fails Reason {
   proved require kinds.get(corner) == kind
-  claim if succeeds { is_chosen(result.method, corner, kinds, record) }
-  claim if succeeds { result.axis == chosen_axis(corner, kinds, record) }
+  claim if succeeds { is_chosen(result.method(), corner, kinds, record) }
+  claim if succeeds { result.axis() == chosen_axis(corner, kinds, record) }
   claim if fails reason { is_refused_for(reason, corner, kinds, record) }
 
   rank = rank_of(corner, kind, record)
@@ -31,24 +65,21 @@ pub fn choose_method(corner: Str, kind: Kind, kinds: Map<Text, Kind>, record: Re
   // Every control is found before any legs are added, so that an overflow can't hide a missing one.
   match course_of(corner, rank, record) {
     :along(axis) => {
-      to = reach(corner, axis.forward, rank, kinds, record)
-      from = reach(corner, axis.backward, rank, kinds, record)
-      method = Method.single(control_at_end(from), control_at_end(to))
-      Choice { method, reaches: [from, to], axis }
+      to = stretch_to_control(corner, axis.forward, rank, kinds, record)
+      from = stretch_to_control(corner, axis.backward, rank, kinds, record)
+      :single(axis, route_along(from), route_along(to))
     }
     :both_lines => {
-      north = reach(corner, :north, rank, kinds, record)
-      south = reach(corner, :south, rank, kinds, record)
-      east = reach(corner, :east, rank, kinds, record)
-      west = reach(corner, :west, rank, kinds, record)
-      cross = Cross {
-        north: control_at_end(north),
-        south: control_at_end(south),
-        east: control_at_end(east),
-        west: control_at_end(west),
-      }
-
-      Choice { method: :double(cross), reaches: [north, south, east, west], axis: none }
+      north = stretch_to_control(corner, :north, rank, kinds, record)
+      south = stretch_to_control(corner, :south, rank, kinds, record)
+      east = stretch_to_control(corner, :east, rank, kinds, record)
+      west = stretch_to_control(corner, :west, rank, kinds, record)
+      :double(CrossRoutes {
+        north: route_along(north),
+        south: route_along(south),
+        east: route_along(east),
+        west: route_along(west),
+      })
     }
   }
 }
@@ -81,8 +112,7 @@ fn course_of(corner: Str, rank: Rank, record: Record) -> Course fails Reason {
   :along(if may_go_north { :north_south } else { :east_west })
 }
 
-// Returns the legs from a lost corner to its control.
-fn reach(
+fn stretch_to_control(
   corner: Str,
   direction: Direction,
   rank: Rank,
@@ -107,8 +137,11 @@ fn is_passed(corner: Str, by_rank: Rank, kinds: Map<Text, Kind>, record: Record)
   kinds.get(corner) is some(kind) and Int(rank_of(corner, kind, record)) >= Int(by_rank)
 }
 
-fn control_at_end(stretch: Stretch) -> Control fails Reason {
-  claim if succeeds { is_at_end(result, stretch.legs()) }
+fn route_along(stretch: Stretch) -> Route fails Reason {
+  claim if succeeds {
+    is_at_end(result.control, stretch.legs()) and result.stretch == stretch
+  }
+
   claim if fails reason {
     reason is :overflow and length_of(stretch.legs()).overflows()
   }
@@ -116,7 +149,7 @@ fn control_at_end(stretch: Stretch) -> Control fails Reason {
   legs = stretch.legs()
   last = legs.last() else panic("a control is at least one leg away")
   record = Fraction.sum(legs.map(leg => leg.record)) catch Overflow(_) { fail :overflow }
-  Control { corner: last.corner, record }
+  Route { control: Control { corner: last.corner, record }, stretch }
 }
 
 // The rest is for claims, and is never compiled.

@@ -28,7 +28,8 @@ pub fn Restoration.position(self) -> Position {
   Position { northing: @latitude.restored, easting: @departure.restored }
 }
 
-// The names of the controlling corners.
+// The names of the controlling corners. Their order decides the order of work, since a corner's
+// lost controls are restored in this order, and also which control some refusals name.
 pub fn Method.controls(self) -> List<Text> {
   claim result.size == @ties().size and every at, tie in @ties() { result[at] == tie.corner }
 
@@ -38,8 +39,9 @@ pub fn Method.controls(self) -> List<Text> {
   }
 }
 
-// Returns each control with its role, in the order of the report's table of controls.
-pub fn listed_controls(method: Method) -> List<(Text, Control)> {
+// Returns each control with its role, in the order of the report's table of controls and of its
+// Check lines. That's the way each proportion runs, and has no bearing on the order of work.
+pub fn controls_in_table_order(method: Method) -> List<(Text, Control)> {
   match method {
     :single(from, to) => [("From", from), ("To", to)]
     :double(cross) => [

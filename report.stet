@@ -1,14 +1,15 @@
 // Sets out the working of each restored corner, so that an examiner can check it by hand.
 
 import unicode
-import ./flags { Check, Clues, checks_in }
+import ./clues { Clues }
+import ./flags { Check, checks_in }
 import ./flags/off_course { Span }
 import ./fraction { Fraction }
+import ./kinds { Route }
 import ./length {
   Unit, format_diagonal, format_exactly, format_figure, format_length, format_number,
 }
-import ./lines { Stretch }
-import ./method { Control, Position, Restoration, listed_controls }
+import ./method { Control, Position, Restoration, controls_in_table_order }
 import ./name { format_name }
 import ./proportion { Proportion }
 
@@ -25,12 +26,10 @@ fn preamble(unit: Unit) -> Text {
     """
 }
 
-// `positions` has to have every control of these restorations. `reaches` has the legs to the
-// controls of each corner whose controls were chosen.
+// `positions` has to have every control of these restorations.
 pub fn write_report(
   restorations: [Restoration],
   positions: Map<Text, Position>,
-  reaches: Map<Text, List<Stretch>>,
   clues: Clues,
   unit: Unit,
 ) -> Text {
@@ -44,7 +43,7 @@ pub fn write_report(
     title = "{at + 1}. {format_name(restored.corner)}, by {method_name(restored)} proportion"
     report.add("\n{unicode.format_table([[title]], [])}")
     report.add(indented_table(control_rows(restored, positions, lost, unit)))
-    working = leg_rows(restored, reaches, unit) + working_rows(restored, unit)
+    working = leg_rows(restored.corner, clues, unit) + working_rows(restored, unit)
     report.add("\n{indented_table(working)}")
     report.add(indented_table(check_rows(checks[at])))
   }
@@ -72,7 +71,7 @@ fn control_rows(
   var rows: List<List<Text>> = [
     ["Control", "Corner", "Status", "Northing", "Easting", "Record distance"],
   ]
-  for (role, Control { corner, record }) in listed_controls(restored.method) {
+  for (role, Control { corner, record }) in controls_in_table_order(restored.method) {
     Position { northing, easting } = positions.get(corner) else panic("a plat has every control")
     status = if lost.has(corner) { "restored" } else { "found" }
     rows.push([
@@ -89,19 +88,14 @@ fn control_rows(
 }
 
 // Adds up the legs to each chosen control that's more than one leg away.
-fn leg_rows(
-  restored: Restoration,
-  reaches: Map<Text, List<Stretch>>,
-  unit: Unit,
-) -> List<List<Text>> {
-  stretches = reaches.get(restored.corner) else return []
+fn leg_rows(corner: Str, clues: Clues, unit: Unit) -> List<List<Text>> {
+  choice = clues.choices.get(corner) else return []
   var rows = List<List<Text>>()
-  for (_, Control { corner, record }) in listed_controls(restored.method) {
-    stretch = stretches.first_where(each => each.legs().last()?.corner == corner)
-      else panic("a chosen control is at the end of a stretch")
+  for Route { control, stretch } in choice.routes_in_table_order() {
     if stretch.legs().size > 1 {
       sum = stretch.legs().map(leg => operand(leg.record, unit)).join(" + ")
-      rows.push(["Record to {format_name(corner)}", "{sum} = {with_chains(record, unit)}"])
+      label = "Record to {format_name(control.corner)}"
+      rows.push([label, "{sum} = {with_chains(control.record, unit)}"])
     }
   }
 
