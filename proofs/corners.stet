@@ -3,6 +3,9 @@
 
 part of corners
 
+import ../kinds { chosen_is_not_refused, is_chosen_alike, only_one_is_chosen }
+import ../method { stays_faulty }
+
 proof fn fault_is_unsound(plan: Plan, problem: Problem) {
   require plan.has_fault(problem)
   claim not plan.is_sound()
