@@ -39,18 +39,19 @@ pub type Reason = problem.Reason
 // be added in any order.
 pub type Survey {
   pub readonly found: Map<Text, Position>,
-  // The lost corners that have methods of their own.
+  // Only the lost corners that have methods of their own. The others are in `kinds`.
   pub readonly lost: Map<Text, Method>,
   // The lost corners whose methods are chosen from the record.
   pub readonly kinds: Map<Text, Kind>,
-  // Both sorts, in the order that they were added.
-  all_lost: Set<Text>,
+  // How those two sorts were interleaved, which only planning reads. It's a Set, and not a List, so
+  // that `==` ignores the order of adding.
+  order_of_adding: Set<Text>,
   internal record: Record,
 }
   claim every corner, _ in @lost { not @found.has(corner) }
   claim every corner, _ in @kinds { not @found.has(corner) and not @lost.has(corner) }
   claim every corner: Text {
-    @all_lost.has(corner) == (@lost.has(corner) or @kinds.has(corner))
+    @order_of_adding.has(corner) == (@lost.has(corner) or @kinds.has(corner))
   }
 
 Survey is Equal
@@ -58,11 +59,11 @@ Survey is Equal
 pub fn Survey.new() -> Survey {
   claim result.has_lines([])
 
-  Survey { found: Map(), lost: Map(), kinds: Map(), all_lost: Set(), record: Record() }
+  Survey { found: Map(), lost: Map(), kinds: Map(), order_of_adding: Set(), record: Record() }
 }
 
 pub fn Survey.add_found(edit self, corner: Str, position: Position) fails Problem {
-  claim fails == ((old @found).has(corner) or (old @lost).has(corner) or (old @kinds).has(corner))
+  claim fails == (old self).is_taken(corner)
   claim if fails problem { problem.corner == corner and problem.reason is :duplicate }
   claim if succeeds { @found.get(corner) == position } else { identical(self, old self) }
   claim every other: Text {
@@ -72,12 +73,12 @@ pub fn Survey.add_found(edit self, corner: Str, position: Position) fails Proble
   claim identical(@lost, old @lost) and identical(@kinds, old @kinds)
   claim identical(@record, old @record)
 
-  if @has(corner) { fail Problem { corner, reason: :duplicate } }
+  @refuse_if_taken(corner)
   @found[corner] = position
 }
 
 pub fn Survey.add_lost(edit self, corner: Str, take method: Method) fails Problem {
-  claim fails == ((old @found).has(corner) or (old @lost).has(corner) or (old @kinds).has(corner))
+  claim fails == (old self).is_taken(corner)
   claim if fails problem { problem.corner == corner and problem.reason is :duplicate }
   claim if succeeds { @lost.get(corner) == method } else { identical(self, old self) }
   claim every other: Text {
@@ -87,14 +88,14 @@ pub fn Survey.add_lost(edit self, corner: Str, take method: Method) fails Proble
   claim identical(@found, old @found) and identical(@kinds, old @kinds)
   claim identical(@record, old @record)
 
-  if @has(corner) { fail Problem { corner, reason: :duplicate } }
+  @refuse_if_taken(corner)
   @lost[corner] = method
-  @all_lost.add(corner)
+  @order_of_adding.add(corner)
 }
 
 // Adds a lost corner whose method and controls are to be chosen from the record lines.
 pub fn Survey.add_lost_by_kind(edit self, corner: Str, kind: Kind) fails Problem {
-  claim fails == ((old @found).has(corner) or (old @lost).has(corner) or (old @kinds).has(corner))
+  claim fails == (old self).is_taken(corner)
   claim if fails problem { problem.corner == corner and problem.reason is :duplicate }
   claim if succeeds { @kinds.get(corner) == kind } else { identical(self, old self) }
   claim every other: Text {
@@ -104,9 +105,9 @@ pub fn Survey.add_lost_by_kind(edit self, corner: Str, kind: Kind) fails Problem
   claim identical(@found, old @found) and identical(@lost, old @lost)
   claim identical(@record, old @record)
 
-  if @has(corner) { fail Problem { corner, reason: :duplicate } }
+  @refuse_if_taken(corner)
   @kinds[corner] = kind
-  @all_lost.add(corner)
+  @order_of_adding.add(corner)
 }
 
 // Adds a record line. A corner may be on one north-south line and one east-west line, once each.
@@ -124,7 +125,16 @@ pub fn Survey.add_line(edit self, line: Line) fails Problem {
   @record.add(line)
 }
 
-pub fn Survey.has(self, corner: Str) -> Bool { @found.has(corner) or @all_lost.has(corner) }
+// Whether a corner of this name has been added, as found or as lost.
+pub fn Survey.has(self, corner: Str) -> Bool {
+  claim result == @is_taken(corner)
+
+  @found.has(corner) or @lost.has(corner) or @kinds.has(corner)
+}
+
+fn Survey.refuse_if_taken(self, corner: Str) fails Problem {
+  if @has(corner) { fail Problem { corner, reason: :duplicate } }
+}
 
 // Restores every lost corner, or fails with the first problem that it meets.
 pub fn Survey.restore(self) -> Plat fails Problem {

@@ -9,23 +9,23 @@ type FirstFound = Map<(Text, Direction), Text?>
 
 // Returns the first found corner on the way from each corner to each control, where there is one.
 pub fn corners_reached_past(
-  lost: Map<Text, Method>,
+  own_methods: Map<Text, Method>,
   found: Map<Text, Position>,
   record: Record,
 ) -> Map<(Text, Text), Text> {
   claim every corner: Text {
     every control: Text {
-      result.has((corner, control)) == reaches_past(corner, control, lost, found, record)
+      result.has((corner, control)) == reaches_past(corner, control, own_methods, found, record)
     }
   }
 
   var passed = Map<(Text, Text), Text>(), known = FirstFound()
-  for corner, method in lost {
+  for corner, method in own_methods {
     invariant remembers_first_found(known, found, record)
     invariant every name: Text {
       every control: Text {
         passed.has((name, control))
-          == (not _rest.has(name) and reaches_past(name, control, lost, found, record))
+          == (not _rest.has(name) and reaches_past(name, control, own_methods, found, record))
       }
     }
 
@@ -105,15 +105,15 @@ fn first_found(
 
 // The rest is for claims, and is never compiled.
 
-// The rule itself. `lost` has the corners with methods of their own.
+// The rule itself.
 pub spec fn reaches_past(
   corner: Text,
   control: Text,
-  lost: Map<Text, Method>,
+  own_methods: Map<Text, Method>,
   found: Map<Text, Position>,
   record: Record,
 ) -> Bool {
-  lost.get(corner) is some(method)
+  own_methods.get(corner) is some(method)
     and method.has_control(control)
     and has_found_between(corner, control, found, record)
 }

@@ -5,6 +5,10 @@ part of corners
 import ../flags/reaches_past { reaches_past }
 import ../kinds { is_chosen, is_refused_for }
 
+pub spec fn Survey.is_taken(self, corner: Str) -> Bool {
+  @found.has(corner) or @lost.has(corner) or @kinds.has(corner)
+}
+
 pub spec fn Survey.has_lines(self, given: [Line]) -> Bool { @record.is_made_of(given) }
 
 // The two have the same corners and the same record. They may have been added in different orders,
