@@ -23,7 +23,7 @@ Fraction is Equal
 Fraction is Shown {
   fn text(self) -> Text {
     sign = if @is_negative { "-" } else { "" }
-    if @denominator == U128 { low: 1 } { return "{sign}{@numerator}" }
+    if @is_whole() { return "{sign}{@numerator}" }
     "{sign}{@numerator}/{@denominator}"
   }
 }
@@ -57,6 +57,8 @@ pub fn Fraction.is_positive(self) -> Bool {
 
   not @is_negative and @numerator != u128.zero
 }
+
+internal fn Fraction.is_whole(self) -> Bool { @denominator == U128 { low: 1 } }
 
 pub fn Fraction.is_less_than(self, other: Fraction) -> Bool {
   claim result == @value().is_less_than(other.value())

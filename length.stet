@@ -3,11 +3,12 @@
 pub module
 
 import big { Integer, Nat }
+import ./amount { Amount, divide, magnitude }
 import ./fraction { Fraction, Overflow, Rational }
 import ./name { is_one_clean_line, printable }
 
-const links_per_chain = 100
-const feet_per_chain = 66
+internal const links_per_chain = 100
+internal const feet_per_chain = 66
 
 // Returns the number of links in so many chains and links, so `chains(40, 12)` is 4012. If the
 // chains are negative, the links count away from zero whichever sign they have.
@@ -30,9 +31,6 @@ NotALength is Shown {
   }
 }
 
-// A number that isn't negative, of any size and in any terms.
-data Amount { top: Nat, bottom: Nat }
-
 // Reads chains, links or both, as in "79.96 ch", "12 1/2 lk" or "40 ch 12.5 lk", and returns links.
 // It also reads feet alone, as in "16.5 ft". A minus sign at the start applies to the whole length.
 pub fn parse_length(text: Str) -> Fraction fails NotALength | Overflow {
@@ -49,27 +47,32 @@ pub fn parse_length(text: Str) -> Fraction fails NotALength | Overflow {
 
   trimmed = text.trim()
   unsigned = trimmed.trim_prefix("-")
-  Amount { top, bottom } = read_links(unsigned.words().list()) else fail NotALength { text }
+  Amount { top, bottom } = read_length(unsigned.words().list()) else fail NotALength { text }
   signed = Integer.from_sign_and_magnitude(trimmed.starts_with("-"), top)
   Fraction.from_big(signed, bottom.to_integer())
 }
 
-fn read_links(words: [Str]) -> Amount? {
-  if (try words.last()) is "ft" | "foot" | "feet" {
-    feet = try read_number(words[..words.size - 1])
-    return feet.scaled(links_per_chain, feet_per_chain)
-  }
+// This and the next three return links, whichever unit they read.
+fn read_length(words: [Str]) -> Amount? {
+  is_in_feet = (try words.last()) is "ft" | "foot" | "feet"
+  if is_in_feet { read_feet(words[..words.size - 1]) } else { read_chains_and_links(words) }
+}
 
+fn read_feet(number: [Str]) -> Amount? {
+  (try read_number(number)).scaled(links_per_chain, feet_per_chain)
+}
+
+fn read_chains_and_links(words: [Str]) -> Amount? {
   unit_at = words.find_where(word => word is "ch" | "chs" | "chain" | "chains")
-    else return read_with_link_unit(words)
+    else return read_links(words)
 
   chains = try read_number(words[..unit_at])
   links = Amount { ..chains, top: chains.top.mul(Nat.from_u64(links_per_chain)) }
   rest = words[unit_at + 1..]
-  if rest.is_empty() { links } else { add(links, try read_with_link_unit(rest)) }
+  if rest.is_empty() { links } else { links.plus(try read_links(rest)) }
 }
 
-fn read_with_link_unit(words: [Str]) -> Amount? {
+fn read_links(words: [Str]) -> Amount? {
   if (try words.last()) is not "lk" | "lks" | "link" | "links" { return none }
   read_number(words[..words.size - 1])
 }
@@ -78,7 +81,7 @@ fn read_number(words: [Str]) -> Amount? {
   match words {
     [word] => read_decimal(word) else read_ratio(word)
     [whole, part] =>
-      add(Amount { top: try read_digits(whole), bottom: Nat.from_u64(1) }, try read_ratio(part))
+      Amount { top: try read_digits(whole), bottom: Nat.from_u64(1) }.plus(try read_ratio(part))
     else => none
   }
 }
@@ -97,16 +100,8 @@ fn read_ratio(word: Str) -> Amount? {
 
 fn read_digits(digits: Str) -> Nat? { Nat.parse_decimal(digits, digits.size) }
 
-fn add(a: Amount, b: Amount) -> Amount {
-  Amount { top: a.top.mul(b.bottom).add(b.top.mul(a.bottom)), bottom: a.bottom.mul(b.bottom) }
-}
-
-fn Amount.scaled(self, times: u64, over: u64) -> Amount {
-  Amount { top: @top.mul(Nat.from_u64(times)), bottom: @bottom.mul(Nat.from_u64(over)) }
-}
-
 // Writes a number of links exactly, as in "40 ch 12 1/2 lk". `parse_length` reads it back.
-pub fn format_length(links: Fraction) -> Text { "{sign(links)}{magnitude(links).in_chains()}" }
+pub fn format_length(links: Fraction) -> Text { "{sign(links)}{in_chains(magnitude(links))}" }
 
 // Writes a mixed number, as in "4012 1/2".
 pub fn format_number(number: Fraction) -> Text { "{sign(number)}{magnitude(number).mixed()}" }
@@ -121,13 +116,13 @@ pub fn format_feet(links: Fraction) -> Text {
   "{with_two_decimals(hundredths_of_feet(links))} ft"
 }
 
-fn hundredths_of_feet(links: Fraction) -> Integer {
+internal fn hundredths_of_feet(links: Fraction) -> Integer {
   top = links.top().mul_int(100 * feet_per_chain)
   top.div_rounded(links.bottom().mul_int(links_per_chain), :half_up)
     else panic("a denominator isn't 0")
 }
 
-fn with_two_decimals(hundredths: Integer) -> Text {
+internal fn with_two_decimals(hundredths: Integer) -> Text {
   claim result.bytes == spelled(hundredths.value())
 
   (whole, rest) = divide(hundredths.magnitude, Nat.from_u64(100))
@@ -135,99 +130,15 @@ fn with_two_decimals(hundredths: Integer) -> Text {
   "{minus}{whole.decimal()}.{rest.decimal().pad_start(2, '0')}"
 }
 
-fn sign(number: Fraction) -> Str {
+internal fn sign(number: Fraction) -> Str {
   if number.is_negative { "-" } else { "" }
 }
 
-fn magnitude(number: Fraction) -> Amount {
-  Amount { top: number.top().magnitude, bottom: number.bottom().magnitude }
-}
-
-fn Amount.in_chains(self) -> Text {
-  (chains, rest) = divide(@top, @bottom.mul(Nat.from_u64(links_per_chain)))
-  links = Amount { top: rest, bottom: @bottom }.mixed()
+internal fn in_chains(length: Amount) -> Text {
+  (chains, rest) = divide(length.top, length.bottom.mul(Nat.from_u64(links_per_chain)))
+  links = Amount { top: rest, bottom: length.bottom }.mixed()
   if chains.is_zero() { return "{links} lk" }
   if rest.is_zero() { "{chains} ch" } else { "{chains} ch {links} lk" }
-}
-
-fn Amount.mixed(self) -> Text {
-  (whole, rest) = divide(@top, @bottom)
-  if rest.is_zero() { return "{whole}" }
-  common = rest.gcd(@bottom)
-  part = "{divide(rest, common).0}/{divide(@bottom, common).0}"
-  if whole.is_zero() { part } else { "{whole} {part}" }
-}
-
-fn divide(number: Nat, divisor: Nat) -> (Nat, Nat) {
-  division = number.div_rem(divisor) else panic("a denominator isn't 0")
-  (division.quotient, division.remainder)
-}
-
-// What a report's figures are counted in.
-internal type Unit = links | feet
-
-// Writes a number of links exactly, as a number of the unit. Feet have two decimals if that's
-// exact, and are otherwise a mixed number.
-internal fn format_exactly(links: Fraction, unit: Unit) -> Text {
-  match unit {
-    :links => format_number(links)
-    :feet => "{sign(links)}{magnitude(links).in_feet()}"
-  }
-}
-
-// The same, but a mixed number of feet is followed by its two decimals, as in "2666 2/3 ≈ 2666.67".
-internal fn format_figure(links: Fraction, unit: Unit) -> Text {
-  match unit {
-    :links => format_number(links)
-    :feet => with_rounding(format_exactly(links, unit), hundredths_of_feet(links))
-  }
-}
-
-fn Amount.in_feet(self) -> Text {
-  feet = @scaled(feet_per_chain, links_per_chain)
-  (hundredths, rest) = divide(feet.top.mul(Nat.from_u64(100)), feet.bottom)
-  if rest.is_zero() { with_two_decimals(hundredths.to_integer()) } else { feet.mixed() }
-}
-
-fn with_rounding(exact: Str, hundredths: Integer) -> Text {
-  if exact.has('/') { "{exact} ≈ {with_two_decimals(hundredths)}" } else { exact }
-}
-
-// Writes the length of a line, given its latitude and departure. Most such lengths are irrational,
-// and those are given to the nearest hundredth of the unit, after the word "about".
-internal fn format_diagonal(latitude: Fraction, departure: Fraction, unit: Unit = :links) -> Text {
-  (a, b) = (magnitude(latitude), magnitude(departure))
-  (rise, run, bottom) = (a.top.mul(b.bottom), b.top.mul(a.bottom), a.bottom.mul(b.bottom))
-  square = rise.pow(2).add(run.pow(2))
-  root = square.sqrt()
-  is_rational = root.pow(2) == square
-  match unit {
-    :links => {
-      if is_rational { return Amount { top: root, bottom }.in_chains() }
-      (links, hundredths) = divide(hundredths_of_root(square, bottom), Nat.from_u64(100))
-      (chains, rest) = divide(links, Nat.from_u64(links_per_chain))
-      "about {chains} ch {rest}.{hundredths.decimal().pad_start(2, '0')} lk"
-    }
-    :feet => {
-      hundredths = hundredths_of_root(
-        square.mul(Nat.from_u64(feet_per_chain * feet_per_chain)),
-        bottom.mul(Nat.from_u64(links_per_chain)),
-      ).to_integer()
-
-      if is_rational {
-        return with_rounding(Amount { top: root, bottom }.in_feet(), hundredths)
-      }
-
-      "about {with_two_decimals(hundredths)}"
-    }
-  }
-}
-
-// Returns √square / bottom, to the nearest hundredth.
-fn hundredths_of_root(square: Nat, bottom: Nat) -> Nat {
-  // Counting two-hundredths, adding one and halving rounds to the nearest hundredth.
-  halves = divide(square.mul(Nat.from_u64(200 * 200)).sqrt(), bottom).0
-  halves.add(Nat.from_u64(1)).shr(1)
 }
 
 // The rest is for claims, and is never compiled.

@@ -2,23 +2,18 @@
 
 import unicode
 import ./clues { Clues }
+import ./figures { Unit, format_diagonal, format_figure, format_operand, format_with_chains }
 import ./flags { Check, checks_in }
 import ./flags/off_course { Span }
 import ./fraction { Fraction }
 import ./kinds { Route }
-import ./length {
-  Unit, format_diagonal, format_exactly, format_figure, format_length, format_number,
-}
+import ./length { format_length }
 import ./method { Control, Position, Restoration, controls_in_table_order }
 import ./name { format_name }
 import ./proportion { Proportion }
 
 fn preamble(unit: Unit) -> Text {
-  scale = match unit {
-    :links => "links, at 100"
-    :feet => "feet, at 66"
-  }
-
+  scale = "{unit.name}, at {unit.per_chain}"
   """
     Corners restored by proportionate measurement, in the order of work.
     Figures are in {scale} to a chain. Each is exact unless it says "about".
@@ -93,9 +88,9 @@ fn leg_rows(corner: Str, clues: Clues, unit: Unit) -> List<List<Text>> {
   var rows = List<List<Text>>()
   for Route { control, stretch } in choice.routes_in_table_order() {
     if stretch.legs().size > 1 {
-      sum = stretch.legs().map(leg => operand(leg.record, unit)).join(" + ")
+      sum = stretch.legs().map(leg => format_operand(leg.record, unit)).join(" + ")
       label = "Record to {format_name(control.corner)}"
-      rows.push([label, "{sum} = {with_chains(control.record, unit)}"])
+      rows.push([label, "{sum} = {format_with_chains(control.record, unit)}"])
     }
   }
 
@@ -154,44 +149,33 @@ fn record_row(
   to: Control,
   unit: Unit,
 ) -> List<Text> {
-  sum = "{operand(from.record, unit)} + {operand(to.record, unit)}"
-  [label, "{sum} = {with_chains(working.record, unit)}"]
+  sum = "{format_operand(from.record, unit)} + {format_operand(to.record, unit)}"
+  [label, "{sum} = {format_with_chains(working.record, unit)}"]
 }
 
 fn ratio_row(label: Str, working: Proportion, from: Control, unit: Unit) -> List<Text> {
-  [label, "{operand(from.record, unit)} ÷ {operand(working.record, unit)} = {working.ratio}"]
+  quotient = "{format_operand(from.record, unit)} ÷ {format_operand(working.record, unit)}"
+  [label, "{quotient} = {working.ratio}"]
 }
 
 fn measured_row(label: Str, working: Proportion, unit: Unit) -> List<Text> {
-  difference = "{operand(working.end, unit)} - {operand(working.start, unit)}"
-  [label, "{difference} = {with_chains(working.measured, unit)}"]
+  difference = "{format_operand(working.end, unit)} - {format_operand(working.start, unit)}"
+  [label, "{difference} = {format_with_chains(working.measured, unit)}"]
 }
 
 // The length isn't used to place the corner, but it's what an examiner compares with the record.
 fn diagonal_row(latitude: Fraction, departure: Fraction, unit: Unit) -> List<Text> {
-  formula = "√({operand(latitude, unit)}² + {operand(departure, unit)}²)"
+  formula = "√({format_operand(latitude, unit)}² + {format_operand(departure, unit)}²)"
   ["Measured length", "{formula} = {format_diagonal(latitude, departure, unit)}"]
 }
 
 fn offset_row(label: Str, working: Proportion, unit: Unit) -> List<Text> {
-  product = "{operand(working.measured, unit)} × {enclosed(format_number(working.ratio))}"
+  // A ratio has no unit, so it's always written as links are.
+  product = "{format_operand(working.measured, unit)} × {format_operand(working.ratio, :links)}"
   [label, "{product} = {format_figure(working.offset, unit)}"]
 }
 
 fn restored_row(label: Str, working: Proportion, unit: Unit) -> List<Text> {
-  sum = "{operand(working.start, unit)} + {operand(working.offset, unit)}"
+  sum = "{format_operand(working.start, unit)} + {format_operand(working.offset, unit)}"
   [label, "{sum} = {format_figure(working.restored, unit)}"]
-}
-
-fn with_chains(links: Fraction, unit: Unit) -> Text {
-  (number, length) = (format_figure(links, unit), format_length(links))
-  if length.contains("ch") { "{number} ({length})" } else { number }
-}
-
-// An operand is never rounded, or an examiner who redid the sum could get another answer.
-fn operand(links: Fraction, unit: Unit) -> Text { enclosed(format_exactly(links, unit)) }
-
-// A sign or a fraction goes in parentheses, so that a sum can only be read one way.
-fn enclosed(take number: Text) -> Text {
-  if number.starts_with("-") or number.has('/') { "({number})" } else { number }
 }
