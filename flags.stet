@@ -3,7 +3,7 @@
 // the last is here. They only read finished restorations, so they can't move or refuse a corner.
 
 import ./clues { Clues }
-import ./flags/off_course { Span, is_off_course, spans_off_course }
+import ./flags/off_course { Span, is_off_course, spans_of }
 import ./flags/off_record { Figure, figures_off_record, is_off_record }
 import ./method { Method, Position, Restoration, controls_in_table_order }
 
@@ -56,8 +56,8 @@ fn checks_of(
       or any tie in restored.method.ties() { flagged.has(tie.corner) })
 
   var checks = figures_off_record(restored).map(figure => Check.off_record(figure))
-  for span in spans_off_course(restored.method, clues.axis_of(restored.corner), positions) {
-    checks.push(:off_course(span))
+  for span in spans_of(restored.method, clues.axis_of(restored.corner)) {
+    if span.is_off_course(positions) { checks.push(:off_course(span)) }
   }
 
   controls = controls_in_table_order(restored.method)

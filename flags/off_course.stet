@@ -12,19 +12,9 @@ import ../proportion { parts_are_shares }
 // Two controls that should lie along an axis, from the south or west one to the other.
 pub data Span { from: Text, to: Text, axis: Axis }
 
-// South to north comes before west to east.
-pub fn spans_off_course(
-  method: Method,
-  chosen_axis: Axis?,
-  positions: Map<Text, Position>,
-) -> List<Span> {
-  claim result.is_empty() == not is_off_course(method, chosen_axis, positions)
-
-  spans_of(method, chosen_axis).filter(span => span.is_off_course(positions))
-}
-
+// Returns the spans that a method is judged by, with south to north before west to east.
 // A single proportion of the caller's own has no axis, and may run any way.
-fn spans_of(method: Method, chosen_axis: Axis?) -> List<Span> {
+pub fn spans_of(method: Method, chosen_axis: Axis?) -> List<Span> {
   match method {
     :single(from, to) => {
       axis = chosen_axis else return []
@@ -38,7 +28,7 @@ fn spans_of(method: Method, chosen_axis: Axis?) -> List<Span> {
 }
 
 // A span that loses ground is always off course.
-fn Span.is_off_course(self, positions: Map<Text, Position>) -> Bool {
+pub fn Span.is_off_course(self, positions: Map<Text, Position>) -> Bool {
   claim result == is_span_off_course(@from, @to, @axis, positions)
 
   start = positions.get(@from) else panic("a plat has every control")
