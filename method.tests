@@ -14,9 +14,8 @@ fn cross() -> Cross {
   Cross { north: tie("N", 8000), south: tie("S", 4000), east: tie("E", 7996), west: tie("W", 8004) }
 }
 
-fn refusal(method: Method, positions: Map<Text, Position> = known()) -> Reason? {
-  _ = restore_corner("X", method, positions) catch problem { return problem.reason }
-  none
+fn expect_fault(method: Method, reason: Reason, positions: Map<Text, Position> = known()) {
+  expect restore_corner("X", method, positions) fails problem and problem.reason == reason
 }
 
 test "single proportion puts the corner on the line, in the record ratio" {
@@ -56,7 +55,7 @@ fn check_other_coordinates(n: Int, s: Int, e: Int, w: Int) {
     ("W", at(w, -8020)),
   ])
   if is_mislabeled([(8030, n), (-4010, s), (e, 7990), (w, -8020)]) {
-    expect refusal(:double(cross()), moved) == :mislabeled
+    expect_fault(:double(cross()), :mislabeled, moved)
     return
   }
 
@@ -78,17 +77,17 @@ test "a control's other coordinate can show a wrong label, but never moves the c
 
 test "a record distance has to be more than 0" {
   links = each(0, -4000)
-  expect refusal(:single(tie("S", links), tie("N", 4000))) == :record_not_positive("S")
-  expect refusal(:double(Cross { ..cross(), east: tie("E", links) })) == :record_not_positive("E")
+  expect_fault(:single(tie("S", links), tie("N", 4000)), :record_not_positive("S"))
+  expect_fault(:double(Cross { ..cross(), east: tie("E", links) }), :record_not_positive("E"))
 }
 
 test "controls have to be known, and different" {
-  expect refusal(:single(tie("S", 1), tie("Q", 1))) == :unknown_control("Q")
-  expect refusal(:single(tie("S", 1), tie("S", 1))) == :repeated_control("S")
-  expect refusal(:double(Cross { ..cross(), east: tie("N", 1) })) == :repeated_control("N")
+  expect_fault(:single(tie("S", 1), tie("Q", 1)), :unknown_control("Q"))
+  expect_fault(:single(tie("S", 1), tie("S", 1)), :repeated_control("S"))
+  expect_fault(:double(Cross { ..cross(), east: tie("N", 1) }), :repeated_control("N"))
 
   twins = Map<Text, Position>.of_pairs([("A", at(5, 5)), ("B", at(5, 5))])
-  expect refusal(:single(tie("A", 1), tie("B", 1)), twins) == :controls_coincide
+  expect_fault(:single(tie("A", 1), tie("B", 1)), :controls_coincide, twins)
 }
 
 test "a corner can't be any two of a double proportion's controls" {
@@ -97,23 +96,23 @@ test "a corner can't be any two of a double proportion's controls" {
   var names = ["N", "S", "E", "W"]
   names[replaced] = names[kept]
   [north, south, east, west] = names.map(name => tie(name, 4000)) else panic("there are four")
-  expect refusal(:double(Cross { north, south, east, west })) == :repeated_control(names[kept])
+  expect_fault(:double(Cross { north, south, east, west }), :repeated_control(names[kept]))
 }
 
 test "a double proportion's controls have to lie the way that they're labeled" {
   Cross { north, south, east, west } = cross()
-  expect refusal(:double(Cross { north: south, south: north, east, west })) == :north_is_not_north
-  expect refusal(:double(Cross { north, south, east: west, west: east })) == :east_is_not_east
+  expect_fault(:double(Cross { north: south, south: north, east, west }), :north_is_not_north)
+  expect_fault(:double(Cross { north, south, east: west, west: east }), :east_is_not_east)
 }
 
 test "a double proportion's opposite controls can't be level with each other" {
   var level = known()
   level["E"] = at(55, -8020)
-  expect refusal(:double(cross()), level) == :east_is_not_east
+  expect_fault(:double(cross()), :east_is_not_east, level)
 
   level = known()
   level["N"] = at(-4010, 70)
-  expect refusal(:double(cross()), level) == :north_is_not_north
+  expect_fault(:double(cross()), :north_is_not_north, level)
 }
 
 test "a problem names the corner and the control" {

@@ -1,24 +1,16 @@
 // Surveys that are measured in feet, and their reports in feet.
 
-import corners { Cross, Fraction, Position, Problem, Survey }
+import corners { Fraction, Position, Problem, Survey }
 import corners/length { parse_length }
-import ../helpers { at, at_feet, line, tie }
-import ./kinds { along, range_line, survey_of }
+import ../helpers { at, at_feet, line }
+import ./support/surveys { along, among, between, cross_of, range_line, survey_in }
 
 fn range_in_feet() -> Survey {
-  var survey = survey_of([range_line()], ["P quarter", "S section", "Q quarter"])
-  survey.add_found("A", at_feet("0", "0"))
-  survey.add_found("B", at_feet("10532.28", "104.28"))
-  survey
-}
-
-// M is lost between A and B, and is `near` links from A in the record and `far` from B.
-fn between(a: Position, b: Position, near: Int, far: Int) -> Survey {
-  var survey = Survey()
-  survey.add_found("A", a)
-  survey.add_found("B", b)
-  survey.add_lost("M", :single(tie("A", near), tie("B", far)))
-  survey
+  survey_in(
+    :feet,
+    [range_line()],
+    ["P quarter", "S section", "Q quarter", "A 0 0", "B 10532.28 104.28"],
+  )
 }
 
 test "the report in feet has two decimals, and keeps the record's chains" {
@@ -57,15 +49,13 @@ test "the report in links is the same whether a corner was given in feet or in c
 }
 
 test "a negative operand in feet keeps its parentheses" {
-  var survey = Survey()
-  survey.add_found("N", at_feet("5283", "1"))
-  survey.add_found("S", at_feet("-5280", "0.5"))
-  survey.add_found("E", at_feet("0", "5279"))
-  survey.add_found("W", at_feet("2", "-5281"))
-  [north, south, east, west] = ["N", "S", "E", "W"].map(name => tie(name, 8000)) else panic("four")
-  survey.add_lost("X", :double(Cross { north, south, east, west }))
-
-  report = survey.restore().report_in_feet()
+  positions = [
+    at_feet("5283", "1"),
+    at_feet("-5280", "0.5"),
+    at_feet("0", "5279"),
+    at_feet("2", "-5281"),
+  ]
+  report = among(positions, cross_of(8000, 8000, 8000, 8000)).restore().report_in_feet()
   expect report.contains("  5283.00 - (-5280.00) = 10563.00 (160 ch 4 6/11 lk)\n")
   expect report.contains("Restored northing              (-5280.00) + 5281.50 = 1.50\n")
   expect report.contains("Restored easting               (-5281.00) + 5280.00 = -1.00\n")

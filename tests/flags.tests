@@ -1,124 +1,102 @@
 // A corner whose measurements are far from the record is restored, and flagged.
 
-import corners { Cross, Fraction, Plat, Position, Survey }
+import corners { Fraction, Plat, Position, Survey }
 import corners/length { parse_length }
 import ../helpers { at, tie }
-
-// Q is on the line from A, at the origin, to B.
-fn line(b: Position, from_a: Int, from_b: Int) -> Survey {
-  var survey = Survey()
-  survey.add_found("A", at(0, 0))
-  survey.add_found("B", b)
-  survey.add_lost("Q", :single(tie("A", from_a), tie("B", from_b)))
-  survey
-}
+import ./support/surveys { among, between, cross_of }
 
 // X has controls due north, south, east and west of the origin, at these distances.
-fn cross(measured: [Int], records: [Int]) -> Survey {
-  var survey = Survey()
-  survey.add_found("N", at(measured[0], 0))
-  survey.add_found("S", at(-measured[1], 0))
-  survey.add_found("E", at(0, measured[2]))
-  survey.add_found("W", at(0, -measured[3]))
-  survey.add_lost("X", :double(Cross {
-    north: tie("N", records[0]),
-    south: tie("S", records[1]),
-    east: tie("E", records[2]),
-    west: tie("W", records[3]),
-  }))
-
-  survey
+fn on_cardinals(measured: [Int], records: [Int]) -> Survey {
+  positions = [at(measured[0], 0), at(-measured[1], 0), at(0, measured[2]), at(0, -measured[3])]
+  among(positions, cross_of(records[0], records[1], records[2], records[3]))
 }
 
-fn check_line(figure: Str) -> Text {
+fn warning(figure: Str) -> Text {
   "   Check: the measured {figure} differs from the record by more than 5%.\n"
 }
 
 fn has_warning(plat: Plat) -> Bool { plat.report().contains("Check:") }
 
 test "40 links given for 40 chains is proportioned, with a warning" {
-  plat = line(at(8000, 0), 40, 4000).restore()
-  expect plat.positions["Q"] == Position { northing: Fraction(8000, 101), easting: Fraction(0) }
-  expect plat.report().ends_with("0 + 0 = 0\n{check_line("length")}")
-  expect plat.flagged() == ["Q"]
+  plat = between(at(0, 0), at(8000, 0), 40, 4000).restore()
+  expect plat.positions["M"] == Position { northing: Fraction(8000, 101), easting: Fraction(0) }
+  expect plat.report().ends_with("0 + 0 = 0\n{warning("length")}")
+  expect plat.flagged() == ["M"]
 }
 
 test "a length that's exactly 5% from the record isn't flagged" {
-  plat =
-    line(each(at(8400, 0), at(7600, 0), at(5040, 6720), at(-4560, -6080)), 4000, 4000).restore()
+  b = each(at(8400, 0), at(7600, 0), at(5040, 6720), at(-4560, -6080))
+  plat = between(at(0, 0), b, 4000, 4000).restore()
   expect plat.flagged().is_empty() and not has_warning(plat)
 }
 
 test "a length that's any further from the record is flagged" {
-  plat = line(each(at(8401, 0), at(7599, 0), at(8400, 1), at(0, -7599)), 4000, 4000).restore()
-  expect plat.flagged() == ["Q"] and plat.report().ends_with(check_line("length"))
+  b = each(at(8401, 0), at(7599, 0), at(8400, 1), at(0, -7599))
+  plat = between(at(0, 0), b, 4000, 4000).restore()
+  expect plat.flagged() == ["M"] and plat.report().ends_with(warning("length"))
 }
 
 test "the true length is judged, and not the rounded one" {
-  plat = line(at(8400, 1), 4000, 4000).restore()
-  expect plat.report().contains("= about 84 ch 0.00 lk\n") and plat.flagged() == ["Q"]
+  plat = between(at(0, 0), at(8400, 1), 4000, 4000).restore()
+  expect plat.report().contains("= about 84 ch 0.00 lk\n") and plat.flagged() == ["M"]
 }
 
 const forty_chains = [4000, 4000, 4000, 4000]
 
 test "a double proportion that's at most 5% from the record isn't flagged" {
   measured = each(forty_chains, [4400, 4000, 4000, 3600], [4000, 3600, 4400, 4000])
-  plat = cross(measured, forty_chains).restore()
+  plat = on_cardinals(measured, forty_chains).restore()
   expect plat.flagged().is_empty() and not has_warning(plat)
 }
 
 test "a near control isn't flagged" {
-  var survey = Survey()
-  survey.add_found("N", at(100, 0))
-  survey.add_found("S", at(-4000, 0))
-  survey.add_found("E", at(200, 4200))
-  survey.add_found("W", at(200, -3800))
-  survey.add_lost("X", cross(forty_chains, [100, 4000, 4000, 4000]).lost["X"])
+  positions = [at(100, 0), at(-4000, 0), at(200, 4200), at(200, -3800)]
+  survey = among(positions, cross_of(100, 4000, 4000, 4000))
   expect survey.restore().flagged().is_empty()
 }
 
 test "a double proportion's latitude and departure are judged separately" {
-  plat = cross([4000, 4000, 4500, 4000], forty_chains).restore()
+  plat = on_cardinals([4000, 4000, 4500, 4000], forty_chains).restore()
   expect plat.positions["X"] == at(0, 250) and plat.flagged() == ["X"]
-  expect plat.report().ends_with("= 250\n{check_line("departure")}")
-  expect not plat.report().contains(check_line("latitude"))
+  expect plat.report().ends_with("= 250\n{warning("departure")}")
+  expect not plat.report().contains(warning("latitude"))
 
-  report = cross([3599, 4000, 4000, 4000], forty_chains).restore().report()
-  expect report.ends_with("= 0\n{check_line("latitude")}")
+  report = on_cardinals([3599, 4000, 4000, 4000], forty_chains).restore().report()
+  expect report.ends_with("= 0\n{warning("latitude")}")
 }
 
 test "a corner with two figures out is named once, and its latitude comes first" {
-  plat = cross([3000, 4000, 4500, 4000], forty_chains).restore()
+  plat = on_cardinals([3000, 4000, 4500, 4000], forty_chains).restore()
   expect plat.flagged() == ["X"]
-  expect plat.report().ends_with("= 250\n{check_line("latitude")}{check_line("departure")}")
+  expect plat.report().ends_with("= 250\n{warning("latitude")}{warning("departure")}")
 }
 
 test "flagged corners are in the order of work" {
-  var survey = line(at(8000, 0), 4000, 4000)
+  var survey = between(at(0, 0), at(8000, 0), 4000, 4000)
   survey.add_lost("waits", :single(tie("Z", 1), tie("B", 1)))
   survey.add_lost("Z", :single(tie("A", 1), tie("B", 1)))
-  survey.add_lost("M", :single(tie("A", 1), tie("Q", 1)))
-  expect survey.restore().flagged() == ["Z", "waits", "M"]
-  expect survey.restore_in_order(["Q", "M", "Z", "waits"]).flagged() == ["M", "Z", "waits"]
+  survey.add_lost("H", :single(tie("A", 1), tie("M", 1)))
+  expect survey.restore().flagged() == ["Z", "waits", "H"]
+  expect survey.restore_in_order(["M", "H", "Z", "waits"]).flagged() == ["H", "Z", "waits"]
 }
 
 test "a flag is exact, though its squares need more than 128 bits" {
   tiny = parse_length("1/1{"0".repeat(37)} lk")
   (easting, is_flagged) = each((tiny, true), (Fraction(0), false))
-  plat = line(Position { northing: Fraction(8400), easting }, 4000, 4000).restore()
-  expect plat.flagged().has("Q") == is_flagged and has_warning(plat) == is_flagged
+  plat = between(at(0, 0), Position { northing: Fraction(8400), easting }, 4000, 4000).restore()
+  expect plat.flagged().has("M") == is_flagged and has_warning(plat) == is_flagged
 }
 
 // The harm is a monument that's set, with no warning, far from where the record puts it. So these
 // look at where the corner landed, and not at its working.
 
-fn squared(length: Fraction) -> Fraction { length.times(length) }
+fn square_of(length: Fraction) -> Fraction { length.times(length) }
 
 fn is_near_record(corner: Position, control: Position, record: Int) -> Bool {
-  square = squared(corner.northing.minus(control.northing))
-    .plus(squared(corner.easting.minus(control.easting)))
-  not square.is_less_than(squared(Fraction(19 * record, 20)))
-    and not squared(Fraction(21 * record, 20)).is_less_than(square)
+  square = square_of(corner.northing.minus(control.northing))
+    .plus(square_of(corner.easting.minus(control.easting)))
+  not square.is_less_than(square_of(Fraction(19 * record, 20)))
+    and not square_of(Fraction(21 * record, 20)).is_less_than(square)
 }
 
 // Lengths this close together are within 5% of each other about half of the time.
@@ -131,8 +109,8 @@ test "a single proportion is near its record distances, or else has a warning" (
   from_a: Links,
 ) {
   b = at(if is_south { -north } else { north }, east)
-  plat = line(b, from_a, 1650).restore()
-  corner = plat.positions["Q"]
+  plat = between(at(0, 0), b, from_a, 1650).restore()
+  corner = plat.positions["M"]
   expect is_near_record(corner, at(0, 0), from_a) == not has_warning(plat)
   expect is_near_record(corner, b, 1650) == not has_warning(plat)
 }
@@ -141,7 +119,7 @@ test "a double proportion is near its record distances, or else has a warning" (
   measured: [Links; 4],
   records: [Links; 4],
 ) {
-  plat = cross(measured.map(links => Int(links)), records.map(links => Int(links))).restore()
+  plat = on_cardinals(measured.map(links => Int(links)), records.map(links => Int(links))).restore()
   corner = plat.positions["X"]
   (on_meridian, on_parallel) =
     (Position { ..corner, easting: Fraction(0) }, Position { ..corner, northing: Fraction(0) })
@@ -154,5 +132,5 @@ test "a double proportion is near its record distances, or else has a warning" (
 
 test "the blunders that README.md says pass unnoticed do" {
   (to_b, from_a, from_b) = each((8400, 4000, 4000), (4100, 1, 4000), (-8000, 6000, 2000))
-  expect line(at(to_b, 0), from_a, from_b).restore().flagged().is_empty()
+  expect between(at(0, 0), at(to_b, 0), from_a, from_b).restore().flagged().is_empty()
 }

@@ -2,38 +2,10 @@
 
 import corners { Fraction, Kind, Leg, Line, Method, Overflow, Position, Problem, Survey }
 import ../helpers { at, at_chains, line, tie }
-
-// Corners are written as "A 0 0" if they're found, in chains, or as "P quarter" if they're lost.
-fn add_corners(edit survey: Survey, corners: [Str]) {
-  for corner in corners {
-    match corner.words().list() {
-      [name, northing, easting] => survey.add_found(name, at_chains(northing, easting))
-      [name, kind] => survey.add_lost_by_kind(name, Kind.from_name(kind) else panic("{kind}?"))
-      else => panic("a corner has a position or a kind")
-    }
-  }
-}
-
-pub fn survey_of(lines: [Line], corners: [Str]) -> Survey {
-  var survey = Survey()
-  for each in lines { survey.add_line(each) }
-  add_corners(edit survey, corners)
-  survey
-}
-
-pub fn range_line() -> Line { line(:boundary, :north, "A 40 P 40 S 40 Q 38 B") }
-
-pub fn along(boundary: Line) -> Survey {
-  survey_of([boundary], ["A 0 0", "B 159.58 1.58", "P quarter", "S section", "Q quarter"])
-}
+import ./support/surveys { add_corners, along, range_line, refusal, survey_in, with_own_method }
 
 fn method_of(survey: Survey, corner: Str) -> Method {
   (survey.restore().restorations.first_where(each => each.corner == corner) else panic("?")).method
-}
-
-fn refusal(survey: Survey) -> Text {
-  _ = survey.restore() catch problem { return "{problem}" }
-  "restored"
 }
 
 // Ordering the work and restoring, in any order, all fail in these words.
@@ -57,7 +29,8 @@ test "a section corner on a boundary passes the lost quarter corners, and then c
 }
 
 test "a found corner is never passed, and a sixteenth corner waits for a quarter corner" {
-  survey = survey_of(
+  survey = survey_in(
+    :chains,
     [line(:boundary, :north, "A 20 H 20 P 40 S 40 Q 38 B")],
     ["A 0 0", "B 159.58 1.58", "Q 120 3", "P quarter", "S section", "H sixteenth"],
   )
@@ -74,7 +47,7 @@ test "a section corner on a boundary controls one inside the township" {
   var survey = along(range_line())
   survey.add_line(line(:interior, :east, "S 40 R 40 X 40 E"))
   survey.add_line(line(:interior, :north, "C 80 X 40 N"))
-  add_corners(edit survey, ["E 80 122", "C 0 80", "N 121.5 81", "X section", "R quarter"])
+  add_corners(edit survey, :chains, ["E 80 122", "C 0 80", "N 121.5 81", "X section", "R quarter"])
   expect method_of(survey, "X") is :double(cross) and cross.west == tie("S", 8000)
 
   positions = survey.restore().positions
@@ -85,7 +58,8 @@ test "a section corner on a boundary controls one inside the township" {
 }
 
 test "corners of one rank pass each other, and so form no cycle" {
-  survey = survey_of(
+  survey = survey_in(
+    :chains,
     [
       line(:interior, :east, "W 80 X 80 Y 80 E"),
       line(:interior, :north, "A 80 X 80 B"),
@@ -101,7 +75,8 @@ test "corners of one rank pass each other, and so form no cycle" {
 }
 
 fn crossing(second_line: Str, t: Str) -> Survey {
-  survey_of(
+  survey_in(
+    :chains,
     [line(:boundary, :north, "A 80 T 80 S 80 B"), line(:boundary, :east, second_line)],
     ["A -80 0", "B 163 3", "C 0 -80", "D 0 82", t, "S section"],
   )
@@ -123,13 +98,6 @@ test "a township corner goes by double proportion, and never falls back on a sin
   )
 }
 
-pub fn with_own_method(method: Method) -> Survey {
-  var survey = survey_of([range_line()], ["A 0 0", "B 159.58 1.58", "P quarter"])
-  survey.add_lost("S", method)
-  survey.add_lost_by_kind("Q", :quarter)
-  survey
-}
-
 test "a corner keeps a method of its own, and isn't passed" {
   positions = with_own_method(:single(tie("A", 7900), tie("B", 7900))).restore().positions
   expect positions["S"] == at_chains("79.79", "0.79")
@@ -141,7 +109,8 @@ test "a corner keeps a method of its own, and isn't passed" {
 }
 
 test "a name that was never added isn't passed, and a corner needs a line" {
-  var survey = survey_of([range_line()], ["A 0 0", "B 159.58 1.58", "P quarter", "S section"])
+  var survey =
+    survey_in(:chains, [range_line()], ["A 0 0", "B 159.58 1.58", "P quarter", "S section"])
   expect refusal(survey) == "corner S: its control Q is neither found nor lost"
   survey.add_lost_by_kind("Q", :quarter)
   survey.add_lost_by_kind("Z", each(Kind.all))
@@ -177,14 +146,15 @@ test "the missing control that's named is the first of north, south, east and we
     ("", "H 1 X 1 E", "quarter", "west"),
   )
 
-  var survey = survey_of([], ["X {kind}", "H sixteenth", "J sixteenth"])
+  var survey = survey_in(:chains, [], ["X {kind}", "H sixteenth", "J sixteenth"])
   if north_south != "" { survey.add_line(line(:interior, :north, north_south)) }
   if east_west != "" { survey.add_line(line(:interior, :east, east_west)) }
   expect_unsettled(survey, "corner X: the record has no control {missing} of it")
 }
 
 test "lost corners of both sorts share their names, and count in the order that they were added" {
-  var survey = survey_of([line(:interior, :west, "A 1 m 1 a 1 B")], ["A 0 3", "B 0 0", "m quarter"])
+  var survey =
+    survey_in(:chains, [line(:interior, :west, "A 1 m 1 a 1 B")], ["A 0 3", "B 0 0", "m quarter"])
   survey.add_lost("z", :single(tie("A", 1), tie("B", 1)))
   survey.add_lost_by_kind("a", :quarter)
   expect survey.order_of_work() == ["m", "z", "a"] and survey.has("a")
@@ -206,7 +176,7 @@ fn on_meridian(northing: Fraction) -> Position { Position { northing, easting: F
 // A boundary runs from `first` through X, Q and H to B, which is 1/odd + 1/even + `last` from X.
 fn with_fine_legs(first: Str, last: Fraction) -> Survey {
   one = Fraction(1)
-  var survey = survey_of([], ["X section", "Q quarter", "H sixteenth"])
+  var survey = survey_in(:chains, [], ["X section", "Q quarter", "H sixteenth"])
   survey.add_found("A", on_meridian(Fraction(-1).minus(odd())))
   survey.add_found("B", on_meridian(odd()))
   survey.add_line(Line {

@@ -6,22 +6,22 @@ import random
 import ../helpers { at, tie }
 
 // The names are out of alphabetical order, so that sorting by name would show.
-fn name(corner: Int) -> Text { "{(corner * 37 + 50) % 101}" }
+fn name_of(corner: Int) -> Text { "{(corner * 37 + 50) % 101}" }
 
 // Corner n is lost if there's a `controls[n]`, which has two corners or four. Of the rest, the odd
 // ones are found and the even ones were never added, and neither kind affects the order.
-fn survey_of(controls: [List<Int>]) -> Survey {
+fn survey_controlled_by(controls: [List<Int>]) -> Survey {
   var survey = Survey()
   for corner, ids in controls {
-    survey.add_lost(name(corner), match ids.map(id => tie(name(id), 1)) {
+    survey.add_lost(name_of(corner), match ids.map(id => tie(name_of(id), 1)) {
       [from, to] => :single(from, to)
       [north, south, east, west] => :double(Cross { north, south, east, west })
       else => panic("a method has two controls or four")
     })
 
     for id in ids {
-      if id >= controls.size and id % 2 == 1 and not survey.has(name(id)) {
-        survey.add_found(name(id), at(id, id))
+      if id >= controls.size and id % 2 == 1 and not survey.has(name_of(id)) {
+        survey.add_found(name_of(id), at(id, id))
       }
     }
   }
@@ -45,31 +45,31 @@ fn plain_order(controls: [List<Int>]) -> List<Text>? {
     place(corner, controls, edit order, 0) catch _ { return none }
   }
 
-  order.map(name)
+  order.map(name_of)
+}
+
+fn is_true_cycle(problem: Problem, survey: Survey) -> Bool {
+  :cycle(cycle) = problem.reason else return false
+  for step, corner in cycle {
+    if not survey.lost[corner].controls().has(cycle[(step + 1) % cycle.size]) { return false }
+  }
+
+  problem.corner == cycle[0] and Set.of(cycle).size == cycle.size
 }
 
 // Returns whether there's an order.
 fn check_order(controls: [List<Int>]) -> Bool {
-  survey = survey_of(controls)
+  survey = survey_controlled_by(controls)
   if plain_order(controls) is some(order) {
     expect survey.order_of_work() == order
     return true
   }
 
-  problem = failure_of(survey) else panic("the cycle wasn't reported")
-  :cycle(cycle) = problem.reason else panic("only a cycle prevents an order")
-  expect problem.corner == cycle[0] and Set.of(cycle).size == cycle.size
-  for step, corner in cycle {
-    expect survey.lost[corner].controls().has(cycle[(step + 1) % cycle.size])
-  }
-
-  expect survey.restore() fails same and same == problem
+  expect survey.order_of_work() fails problem
+    and is_true_cycle(problem, survey)
+    and survey.restore() fails same
+    and same == problem
   false
-}
-
-fn failure_of(survey: Survey) -> Problem? {
-  _ = survey.order_of_work() catch problem { return problem }
-  none
 }
 
 test "every way for four corners to control each other gets its order, or a true cycle" {

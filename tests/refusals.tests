@@ -2,6 +2,7 @@
 
 import corners { Cross, Survey }
 import ../helpers { at, tie }
+import ./support/surveys { among, refusal }
 
 // U and V are never added.
 
@@ -17,7 +18,7 @@ test "a single proportion's faults come in order: a repeat, a missing control, t
   survey.add_found("A", at(0, 0))
   survey.add_found("B", at(0, 0))
   survey.add_lost("X", :single(from, to))
-  expect survey.restore() fails problem and "{problem}" == "corner X: {words}"
+  expect refusal(survey) == "corner X: {words}"
 }
 
 test "a double proportion names its south control before its east one, and its west record too" {
@@ -27,19 +28,15 @@ test "a double proportion names its south control before its east one, and its w
     ("S", "E", 8000, 0, "its record distance to W isn't more than 0"),
   )
 
-  var survey = Survey()
-  survey.add_found("N", at(8000, 0))
-  survey.add_found("S", at(-8000, 0))
-  survey.add_found("E", at(0, 8000))
-  survey.add_found("W", at(0, -8000))
-  survey.add_lost("X", :double(Cross {
+  cross = Cross {
     north: tie("N", along),
     south: tie(south, along),
     east: tie(east, across),
     west: tie("W", across),
-  }))
+  }
 
-  expect survey.restore() fails problem and "{problem}" == "corner X: {words}"
+  survey = among([at(8000, 0), at(-8000, 0), at(0, 8000), at(0, -8000)], cross)
+  expect refusal(survey) == "corner X: {words}"
 }
 
 test "an unsettled corner is reported ahead of a cycle, and a cycle ahead of a missing control" {
@@ -47,13 +44,11 @@ test "an unsettled corner is reported ahead of a cycle, and a cycle ahead of a m
   survey.add_found("A", at(0, 0))
   survey.add_lost("Y", :single(tie("A", 4000), tie("U", 4000)))
   expect survey.order_of_work() == ["Y"]
-  expect survey.restore() fails problem
-    and "{problem}" == "corner Y: its control U is neither found nor lost"
+  expect refusal(survey) == "corner Y: its control U is neither found nor lost"
 
   survey.add_lost("X", :single(tie("A", 4000), tie("X", 4000)))
-  expect survey.restore() fails problem
-    and "{problem}" == "corner X: its controls form a cycle: X needs X"
+  expect refusal(survey) == "corner X: its controls form a cycle: X needs X"
 
   survey.add_lost_by_kind("Z", :quarter)
-  expect survey.restore() fails problem and "{problem}" == "corner Z: it's on no record line"
+  expect refusal(survey) == "corner Z: it's on no record line"
 }

@@ -1,7 +1,7 @@
 import corners { Cross, Fraction, Line, Position, Problem, Survey }
 import corners/length { parse_length }
 import ../helpers { at, is_mislabeled, line, tie }
-import ./kinds { along, range_line, survey_of, with_own_method }
+import ./support/surveys { along, range_line, survey_in, with_own_method }
 
 fn section(north: Position, west: Position, record: Int) -> Survey {
   var survey = Survey()
@@ -133,7 +133,8 @@ test "a method of your own has no legs to add" {
 }
 
 test "the legs run outward, in the order of the table, and are written like the other sums" {
-  var survey = survey_of(
+  var survey = survey_in(
+    :chains,
     [
       line(:interior, :north, "S 10 a 20 b 30.005 X 0.2 c 0.3 N"),
       line(:interior, :west, "E 50 X 15 d 25 W"),
@@ -158,7 +159,7 @@ test "a name is quoted in the label of its legs, and can't forge a line there" {
 }
 
 test "with nothing lost, each report is just its heading" {
-  plat = survey_of([line(:interior, :north, "A 40 U 40 V")], ["A 0 0"]).restore()
+  plat = survey_in(:chains, [line(:interior, :north, "A 40 U 40 V")], ["A 0 0"]).restore()
   title = "Corners restored by proportionate measurement, in the order of work.\n"
   ending = "to a chain. Each is exact unless it says \"about\".\n"
   expect plat.flagged().is_empty()
