@@ -1,25 +1,16 @@
 // Compares chosen controls with a plain model, which steps across a grid as a surveyor would and
 // gives the package each method by hand. It uses none of the package's code for lines or kinds.
 
-import corners { Control, Cross, Fraction, Kind, Leg, Line, Method, Problem, Survey }
+import corners { Control, Cross, Fraction, Kind, Line, Method, Problem, Survey }
 import random
 import corners/length { format_length, format_number }
 import ../helpers { at, tie }
-import ./checks { expect_checks }
-
-// A row and a column. Every third row and column has a line, and corners are only on those.
-type Spot = (Int, Int)
-
-const size = 10
+import ./support/flag_model { expect_checks }
+import ./support/grids { GridLine, Spot, all_spots, is_on_a_line, is_on_the_edge, name, size }
 
 type Corner = found | by_kind(Kind) | by_hand | never_added
 
-// A line's legs are in quarter links. Leg n joins spots n and n + 1.
-data GridLine { is_boundary: Bool, first: Int, last: Int, legs: List<Int> }
-
 data Grid { rows: Map<Int, GridLine>, columns: Map<Int, GridLine>, corners: Map<Spot, Corner> }
-
-fn name(spot: Spot) -> Text { "{spot.0}-{spot.1}" }
 
 fn random_lines(edit rng: random.Rng, slips: Int) -> Map<Int, GridLine> {
   var lines = Map<Int, GridLine>()
@@ -40,8 +31,7 @@ fn random_lines(edit rng: random.Rng, slips: Int) -> Map<Int, GridLine> {
 // `slips` is the chance in 100 that a line or a corner is one that's likely to be refused.
 fn random_grid(edit rng: random.Rng, slips: Int) -> Grid {
   (rows, columns) = (random_lines(edit rng, slips), random_lines(edit rng, slips))
-  spots = List.filled_by(size * size, index => (index / size, index % size))
-  var used = spots.filter(((row, column)) => row % 3 == 0 or column % 3 == 0)
+  var used = all_spots().filter(is_on_a_line)
   rng.shuffle(edit used)
 
   var corners = Map<Spot, Corner>()
@@ -52,7 +42,7 @@ fn random_grid(edit rng: random.Rng, slips: Int) -> Grid {
 
     choices: List<Corner> = if rng.below(100) < slips {
       Kind.all.map(kind => Corner.by_kind(kind)) + [Corner.never_added, :by_hand]
-    } else if [row, column].any(index => index == 0 or index == size - 1) {
+    } else if is_on_the_edge((row, column)) {
       [:found]
     } else if row % 3 == 0 and column % 3 == 0 {
       [
@@ -77,8 +67,8 @@ fn random_grid(edit rng: random.Rng, slips: Int) -> Grid {
   Grid { rows, columns, corners }
 }
 
-fn Grid.line_through(self, spot: Spot, runs_north: Bool) -> GridLine? {
-  (line, along) = if runs_north {
+fn Grid.line_through(self, spot: Spot, is_north_south: Bool) -> GridLine? {
+  (line, along) = if is_north_south {
     (@columns.get(spot.1), spot.0)
   } else {
     (@rows.get(spot.0), spot.1)
@@ -89,12 +79,12 @@ fn Grid.line_through(self, spot: Spot, runs_north: Bool) -> GridLine? {
 
 // Returns `true` for the corner's north-south line and `false` for its east-west one.
 fn Grid.lines_at(self, spot: Spot, only_boundaries: Bool) -> List<Bool> {
-  [true, false].filter(runs_north => {
-    @line_through(spot, runs_north) is some(line) and (line.is_boundary or not only_boundaries)
+  [true, false].filter(is_north_south => {
+    @line_through(spot, is_north_south) is some(line) and (line.is_boundary or not only_boundaries)
   })
 }
 
-// The ticket's numbers, or 0 for a corner that's never passed.
+// The rank in README.md's table, or 0 for a corner that's never passed.
 fn Grid.rank(self, spot: Spot) -> Int {
   match @corners[spot] {
     :by_kind(:township) => 1
@@ -111,16 +101,16 @@ data Unsettled { words: Text }
 data Walk { control: Control, row: Text? }
 
 fn Grid.walk(self, from: Spot, direction: Str) -> Walk fails Unsettled {
-  runs_north = direction == "north" or direction == "south"
+  is_north_south = direction == "north" or direction == "south"
   step = if direction == "north" or direction == "east" { 1 } else { -1 }
   missing = Unsettled { words: "corner {name(from)}: the record has no control {direction} of it" }
-  line = @line_through(from, runs_north) else fail missing
+  line = @line_through(from, is_north_south) else fail missing
 
-  var along = if runs_north { from.0 } else { from.1 }, legs = List<Int>()
+  var along = if is_north_south { from.0 } else { from.1 }, legs = List<Int>()
   while line.first <= along + step <= line.last {
     legs.push(line.legs[min(along, along + step)])
     along += step
-    spot = if runs_north { (along, from.1) } else { (from.0, along) }
+    spot = if is_north_south { (along, from.1) } else { (from.0, along) }
     if @rank(spot) >= @rank(from) { continue }
 
     record = Fraction(legs.sum(), 4)
@@ -154,11 +144,11 @@ fn Grid.choose(self, spot: Spot) -> (Method, List<Text>) fails Unsettled {
     return (:double(cross), [s, n, w, e].filter_map(walk => walk.row))
   }
 
-  [runs_north] = @lines_at(spot, @rank(spot) == 2)
+  [is_north_south] = @lines_at(spot, @rank(spot) == 2)
     else fail Unsettled { words: "corner {name(spot)}: the record gives it two lines to follow" }
 
-  to = @walk(spot, if runs_north { "north" } else { "east" })
-  from = @walk(spot, if runs_north { "south" } else { "west" })
+  to = @walk(spot, if is_north_south { "north" } else { "east" })
+  from = @walk(spot, if is_north_south { "south" } else { "west" })
   (:single(from.control, to.control), [from, to].filter_map(walk => walk.row))
 }
 
@@ -192,25 +182,6 @@ fn Grid.by_hand(self) -> (Survey, Map<Text, List<Text>>) {
   }
 
   (survey, rows)
-}
-
-fn GridLine.for_package(self, index: Int, runs_north: Bool, is_reversed: Bool) -> Line {
-  var along = List.filled_by(@last - @first + 1, step => @first + step)
-  if is_reversed { along.reverse() }
-  names = along.map(each => name(if runs_north { (each, index) } else { (index, each) }))
-  Line {
-    direction: match (runs_north, is_reversed) {
-      (true, false) => :north
-      (true, true) => :south
-      (false, false) => :east
-      (false, true) => :west
-    },
-    class: if @is_boundary { :boundary } else { :interior },
-    first: names[0],
-    legs: List.filled_by(along.size - 1, leg => {
-      Leg { record: Fraction(@legs[min(along[leg], along[leg + 1])], 4), corner: names[leg + 1] }
-    }),
-  }
 }
 
 // Each line is given from either end.

@@ -5,7 +5,7 @@ import big { Nat }
 import corners { Control, Cross, Fraction, Plat, Position, Survey }
 import corners/length { format_feet, parse_length }
 import ../helpers { at, tie }
-import ./model { Layout, Precision, sound_survey, strays }
+import ./support/plain_model { Layout, Precision, sound_survey, is_off_course }
 
 type Unit = links | feet
 
@@ -178,7 +178,7 @@ fn Page.warning(edit self, name: Str, record: Fraction, latitude: Fraction, depa
 // The next line is a warning, if the line between these controls doesn't run the way that it
 // should.
 fn Page.course(edit self, from: Control, to: Control, way: Str, placed: Map<Text, Position>) {
-  if strays(placed[from.corner], placed[to.corner], way == "north") {
+  if is_off_course(placed[from.corner], placed[to.corner], way == "north") {
     expect @next() == ["Check: the line from {from.corner} to {to.corner} doesn't run {way}."]
   }
 }

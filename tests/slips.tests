@@ -3,24 +3,8 @@
 import corners { Cross, Fraction, Leg, Line, Method, Plat, Position, Survey }
 import corners/length { parse_length }
 import ../helpers { at, at_feet, line, tie }
+import ./support/flag_model { check_lines }
 import ./support/surveys { among, cross_of, survey_in }
-
-// Returns each restored corner's Check lines, which have to end its part of both reports.
-pub fn check_lines(plat: Plat) -> Map<Text, List<Text>> {
-  var checks = Map<Text, List<Text>>()
-  for report in [plat.report(), plat.report_in_feet()] {
-    // The heading is followed by each corner's controls and then its working.
-    parts = report.split_text("\n\n").list()
-    for at, restored in plat.restorations {
-      rows = parts[2 + 2 * at].lines()
-      count = rows.count(row => row.contains("Check:"))
-      lines: List<Text> = rows.last_items(count).map(row => "{row.trim_prefix("   Check: ")}")
-      expect checks.get_or_insert(restored.corner, lines) == lines
-    }
-  }
-
-  checks
-}
 
 const off_length = "the measured length differs from the record by more than 5%."
 const not_north = "the line from A to B doesn't run north."
