@@ -2,8 +2,8 @@
 
 import corners { Fraction, Plat, Position, Survey }
 import corners/length { parse_length }
-import ../helpers { at, tie }
-import ./support/surveys { among, between, cross_of }
+import ../../helpers { at }
+import ../support/surveys { among, between, cross_of }
 
 // X has controls due north, south, east and west of the origin, at these distances.
 fn on_cardinals(measured: [Int], records: [Int]) -> Survey {
@@ -69,15 +69,6 @@ test "a corner with two figures out is named once, and its latitude comes first"
   plat = on_cardinals([3000, 4000, 4500, 4000], forty_chains).restore()
   expect plat.flagged() == ["X"]
   expect plat.report().ends_with("= 250\n{warning("latitude")}{warning("departure")}")
-}
-
-test "flagged corners are in the order of work" {
-  var survey = between(at(0, 0), at(8000, 0), 4000, 4000)
-  survey.add_lost("waits", :single(tie("Z", 1), tie("B", 1)))
-  survey.add_lost("Z", :single(tie("A", 1), tie("B", 1)))
-  survey.add_lost("H", :single(tie("A", 1), tie("M", 1)))
-  expect survey.restore().flagged() == ["Z", "waits", "H"]
-  expect survey.restore_in_order(["M", "H", "Z", "waits"]).flagged() == ["H", "Z", "waits"]
 }
 
 test "a flag is exact, though its squares need more than 128 bits" {

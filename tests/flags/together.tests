@@ -1,12 +1,42 @@
-// Compares every Check line of random surveys that have slips in them with the model's. Their
-// corners are 20 chains apart.
+// All four rules on flags at once: the order of the Check lines and of the flagged corners, and a
+// comparison with the model on random surveys that have slips in them.
 
-import corners { Cross, Kind, Line, Method, Plat, Survey }
+import corners { Cross, Fraction, Kind, Leg, Line, Method, Plat, Survey }
 import random
-import ../helpers { at, tie }
-import ./support/flag_model { check_lines, expect_checks }
-import ./support/grids { GridLine, all_spots, is_on_a_line, is_on_the_edge, name, size }
+import ../../helpers { at, at_feet, tie }
+import ../support/flag_model { check_lines, expect_checks }
+import ../support/grids { GridLine, all_spots, is_on_a_line, is_on_the_edge, name, size }
+import ../support/surveys { between, survey_in }
 
+test "a corner with every sort of Check line has them in order, with its names as elsewhere" {
+  (south, passed) = ("S\r", "")
+  var survey = survey_in(:feet, [], ["N 6000 2000", "E 0 5280", "W 0 -5280", "F -10560 0"])
+  survey.add_found(passed, at_feet("-2640", "0"))
+  legs = [passed, south].map(corner => Leg { record: Fraction(4000), corner })
+  survey.add_line(Line { direction: :south, class: :interior, first: "X", legs })
+  survey.add_lost(south, :single(tie("F", 2), tie(passed, 1)))
+  [n, s, e, w] = ["N", south, "E", "W"].map(corner => tie(corner, 8000)) else panic("four")
+  survey.add_lost("X", :double(Cross { north: n, south: s, east: e, west: w }))
+
+  shown = "\"S\u{fffd}\""
+  expect check_lines(survey.restore())["X"] == [
+    "the measured latitude differs from the record by more than 5%.",
+    "the line from {shown} to N doesn't run north.",
+    "the proportion to {shown} reaches past the found corner \"\".",
+    "its control {shown} is flagged.",
+  ]
+}
+
+test "flagged corners are in the order of work" {
+  var survey = between(at(0, 0), at(8000, 0), 4000, 4000)
+  survey.add_lost("waits", :single(tie("Z", 1), tie("B", 1)))
+  survey.add_lost("Z", :single(tie("A", 1), tie("B", 1)))
+  survey.add_lost("H", :single(tie("A", 1), tie("M", 1)))
+  expect survey.restore().flagged() == ["Z", "waits", "H"]
+  expect survey.restore_in_order(["M", "H", "Z", "waits"]).flagged() == ["H", "Z", "waits"]
+}
+
+// The random surveys' corners are 20 chains apart.
 fn random_line(edit rng: random.Rng, index: Int, is_north_south: Bool) -> Line {
   legs = List.filled(size - 1, 4 * 2000)
   whole = GridLine { is_boundary: index == 3, first: 0, last: size - 1, legs }
