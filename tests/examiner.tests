@@ -2,10 +2,11 @@
 // and every figure of the working has to follow from that table.
 
 import big { Nat }
-import corners { Control, Cross, Fraction, Plat, Position, Survey }
+import corners { Control, Cross, Fraction, Plat, Position, Problem, Survey }
 import corners/length { format_feet, parse_length }
-import ../helpers { at, tie }
-import ./support/plain_model { Layout, Precision, sound_survey, is_off_course }
+import ../helpers { at, is_mislabeled, tie }
+import ./support/plain_model { Layout, Precision, is_off_course, sound_survey }
+import ./support/surveys { section_and_quarter }
 
 type Unit = links | feet
 
@@ -311,6 +312,22 @@ test "an examiner who works from the report in feet gets exactly the same positi
     survey = sound_survey(u64(seed), layout, precision) else continue
     examine_in_feet(survey, survey.restore())
   }
+}
+
+test "a section corner and its quarter corner can be examined, unless they're mislabeled" (
+  n: u16,
+  e: i16,
+  w: u16,
+  record: u16,
+) {
+  survey = section_and_quarter(at(n, e), at(e, -Int(w)), Int(record) + 1)
+  if is_mislabeled([(n, e), (-4010, -25), (55, 4021), (e, -Int(w))]) {
+    expect survey.restore() fails Problem { reason: :mislabeled, .. }
+    return
+  }
+
+  plat = survey.restore()
+  expect examine(survey, plat.report(), :links) == plat.positions
 }
 
 test "a line of any direction and size has its measured length" (

@@ -48,6 +48,15 @@ fn plain_order(controls: [List<Int>]) -> List<Text>? {
   order.map(name_of)
 }
 
+// The order has each lost corner once, and none of them ahead of one of its controls.
+fn is_valid(order: [Text], survey: Survey) -> Bool {
+  for step, corner in order {
+    if survey.lost[corner].controls().any(control => order[step..].has(control)) { return false }
+  }
+
+  order.sorted() == survey.lost.keys().sorted()
+}
+
 fn is_true_cycle(problem: Problem, survey: Survey) -> Bool {
   :cycle(cycle) = problem.reason else return false
   for step, corner in cycle {
@@ -61,7 +70,7 @@ fn is_true_cycle(problem: Problem, survey: Survey) -> Bool {
 fn check_order(controls: [List<Int>]) -> Bool {
   survey = survey_controlled_by(controls)
   if plain_order(controls) is some(order) {
-    expect survey.order_of_work() == order
+    expect survey.order_of_work() == order and is_valid(order, survey)
     return true
   }
 
@@ -84,6 +93,15 @@ test "every way for four corners to control each other gets its order, or a true
 
   // This is the number of acyclic graphs on four labeled nodes.
   expect ordered == 543
+}
+
+// Corners 0 to 4 are lost, and 5 to 9 aren't.
+type Pick = Int where 0 <= it <= 9
+
+test "five single proportions, with any controls, get their order or a true cycle" (
+  picks: [(Pick, Pick); 5],
+) {
+  _ = check_order(picks.map(((from, to)) => [from, to].map(pick => Int(pick))))
 }
 
 test "larger surveys, of both methods, get their order or a true cycle" (seed: u64) {

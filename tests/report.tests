@@ -1,28 +1,11 @@
-import corners { Cross, Fraction, Line, Position, Problem, Survey }
-import corners/length { parse_length }
-import ../helpers { at, is_mislabeled, line, tie }
-import ./support/surveys { along, range_line, survey_in, with_own_method }
+// The exact text of some reports. examiner.tests checks the arithmetic of many more.
 
-fn section(north: Position, west: Position, record: Int) -> Survey {
-  var survey = Survey()
-  survey.add_found("N", north)
-  survey.add_found("S", at(-4010, -25))
-  survey.add_found("E", at(55, 4021))
-  survey.add_found("W", west)
-  survey.add_lost("quarter", :single(tie("section", 3000), tie("N", record)))
-  cross = Cross {
-    north: tie("N", 3000 + record),
-    south: tie("S", 4000),
-    east: tie("E", 3000),
-    west: tie("W", record),
-  }
-
-  survey.add_lost("section", :double(cross))
-  survey
-}
+import corners { Line, Survey }
+import ../helpers { at, line, tie }
+import ./support/surveys { along, range_line, section_and_quarter, survey_in, with_own_method }
 
 test "the report has each corner's controls, lengths and ratios" {
-  expect section(at(8030, 70), at(-90, -4000), 5000).restore().report() == """
+  expect section_and_quarter(at(8030, 70), at(-90, -4000), 5000).restore().report() == """
     Corners restored by proportionate measurement, in the order of work.
     Figures are in links, at 100 to a chain. Each is exact unless it says "about".
 
@@ -60,47 +43,6 @@ test "the report has each corner's controls, lengths and ratios" {
        Restored easting     (1013 1/8) + (-353 43/64) = 659 29/64
 
     """
-}
-
-fn figure(text: Str) -> Fraction { parse_length("{text.trim_chars(ascii_set("()"))} lk") }
-
-// Does the sum in a line such as "8030 - (3 1/3)".
-fn work_by_hand(sum: Str) -> Fraction {
-  if sum.cut_text(" + ") is (a, some(b)) { return figure(a).plus(figure(b)) }
-  if sum.cut_text(" - ") is (a, some(b)) { return figure(a).minus(figure(b)) }
-  if sum.cut_text(" × ") is (a, some(b)) { return figure(a).times(figure(b)) }
-  if sum.cut_text(" ÷ ") is (a, some(b)) { return figure(a).over(figure(b)) }
-  panic("{sum} isn't a sum")
-}
-
-test "an examiner who redoes each step gets the same positions" (
-  n: u16,
-  e: i16,
-  w: u16,
-  record: u16,
-) {
-  survey = section(at(n, e), at(e, -Int(w)), Int(record) + 1)
-  if is_mislabeled([(n, e), (-4010, -25), (55, 4021), (e, -Int(w))]) {
-    expect survey.restore() fails Problem { reason: :mislabeled, .. }
-    return
-  }
-
-  plat = survey.restore()
-  var restored = List<Fraction>()
-  for line in plat.report().lines() {
-    (label, some(working)) = line.trim().cut_text("  ") else continue
-    (sum, some(answer)) = working.trim().cut_text(" = ") else continue
-    if label == "Measured length" { continue }
-
-    by_hand = work_by_hand(sum)
-    (in_links, in_chains) = answer.cut_text(" (")
-    expect figure(in_links) == by_hand
-    if in_chains is some(length) { expect parse_length(length.trim_suffix(")")) == by_hand }
-    if label.starts_with("Restored") { restored.push(by_hand) }
-  }
-
-  (first, second) = (plat.positions["section"], plat.positions["quarter"])
-  expect restored == [first.northing, first.easting, second.northing, second.easting]
 }
 
 test "a corner's name can't add a line to the report" {

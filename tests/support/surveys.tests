@@ -1,7 +1,7 @@
 // Short ways to write a survey, and the surveys that several files test.
 
 import corners { Cross, Kind, Line, Method, Position, Survey }
-import ../../helpers { at_chains, at_feet, line, tie }
+import ../../helpers { at, at_chains, at_feet, line, tie }
 
 pub type Coordinates = chains | feet
 
@@ -72,5 +72,24 @@ pub fn with_own_method(method: Method) -> Survey {
   var survey = survey_in(:chains, [range_line()], ["A 0 0", "B 159.58 1.58", "P quarter"])
   survey.add_lost("S", method)
   survey.add_lost_by_kind("Q", :quarter)
+  survey
+}
+
+// The lost corner "section" goes by double proportion, and then controls the lost "quarter".
+pub fn section_and_quarter(north: Position, west: Position, record: Int) -> Survey {
+  var survey = Survey()
+  survey.add_found("N", north)
+  survey.add_found("S", at(-4010, -25))
+  survey.add_found("E", at(55, 4021))
+  survey.add_found("W", west)
+  survey.add_lost("quarter", :single(tie("section", 3000), tie("N", record)))
+  cross = Cross {
+    north: tie("N", 3000 + record),
+    south: tie("S", 4000),
+    east: tie("E", 3000),
+    west: tie("W", record),
+  }
+
+  survey.add_lost("section", :double(cross))
   survey
 }
