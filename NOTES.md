@@ -20,7 +20,7 @@
 ## Other rules
 ### The order of work, and which problem is reported
 - Lost corners, with methods or kinds, are restored in the order that they were added, except that a corner's lost controls go before it. Those are taken first and then second, or north, south, east and west.
-- The first problem fails the whole survey, so a mislabeled corner hides any fault of a later one.
+- Only the first problem is reported, so a mislabeled corner hides any fault of a later one.
 - Controls are chosen for every corner with a kind, in the order of adding, before the work is ordered. So a corner that the record doesn't settle is reported ahead of a cycle, a fault in your own order or a fault in any corner's working. So is a sum of legs that overflows, even by `order_of_work`, but only if the record gives that corner all of its controls.
 - If there are several cycles, one is reported, with just the corners that are on it.
 - A corner that controls itself is a cycle, and so are two lost corners on one line whose own methods have them control each other. Give those kinds, or tie each to the found corners, with the record distances added up.
