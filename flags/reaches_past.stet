@@ -1,6 +1,8 @@
 // The third rule on flags. A method of the caller's own reaches past a found corner if that's
 // between the lost corner and a control, on one record line.
 
+part proofs/reaches_past
+
 import ../lines { Direction, Leg, Record }
 import ../method { Method, Position }
 
@@ -148,9 +150,4 @@ spec fn remembers_first_found(
   record: Record,
 ) -> Bool {
   every key, first in known { first == first_among(record.legs_from(key.0, key.1), found) }
-}
-
-proof fn same_first(legs: [Leg], skipped: Int, found: Map<Text, Position>) {
-  require 0 <= skipped <= legs.size, every at in 0..skipped { not found.has(legs[at].corner) }
-  claim first_among(legs[skipped..], found) == first_among(legs, found)
 }
