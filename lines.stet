@@ -70,6 +70,8 @@ pub fn Record.add(edit self, line: Line) fails Problem {
   var seen = Set<Text>()
   for at, corner in corners {
     invariant every name: Text { seen.has(name) == corners[..at].has(name) }
+
+    // No corner so far is on another line of this axis, or on this one twice.
     invariant every i in 0..at { not @places.has((corners[i], axis)) }
     invariant every i in 0..at {
       every j in 0..i { corners[i] != corners[j] }
@@ -91,6 +93,7 @@ pub fn Record.add(edit self, line: Line) fails Problem {
       @places.get((corners[i], axis)) is some(place) and place.is_at(line, i)
     }
 
+    // Every other place is as it was, which is why the earlier lines are kept.
     invariant every name: Text {
       every other: Axis {
         (other == axis and corners[..at].has(name))

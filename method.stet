@@ -69,7 +69,7 @@ pub fn restore_corner(corner: Str, method: Method, known: Map<Text, Position>) -
   prove every fault: Reason {
     if method.has_fault(fault, known) { not method.is_sound(known) }
   } by {
-    stays_faulty(method, fault, known, known)
+    stays_faulty(method, fault, known, known)  // Here no more corners have been placed.
   }
 
   (latitude, departure) = {
